@@ -1,0 +1,116 @@
+// Reads a wording, and decides losses by it.
+//
+// A wording is a row of phrases. The first phrase pays, and so does one after `also`. One after
+// `except` refuses. Each of those begins a clause, and a phrase after `unless` is a let-out from
+// the clause that it's in. The last clause that applies decides, and if none does, the loss is
+// refused.
+import ./loss { Loss }
+import ./words { Joiner, Kind, Term, Word }
+
+pub type Verdict = pay | refuse
+
+// One word as it was typed, at these bytes of the text. `word` is none if it's not in the
+// vocabulary.
+pub data Token { start: Size, end: Size, word: Word? }
+
+// `position` counts the policy's tokens from 0, as does a Phrase's `joiner_position`.
+pub data PlacedTerm { term: Term, position: Size }
+
+pub data Phrase { joiner_position: Size? = none, terms: List<PlacedTerm> = [] }
+
+pub data Clause { verdict: Verdict, phrase: Phrase, let_outs: List<Phrase> = [] }
+
+// Why a wording can't be issued. Each holds the position of the token to blame.
+pub type Flaw = unknown_word(Size) | nothing_before(Size) | nothing_after(Size)
+
+pub type Policy {
+  pub readonly text: Text,
+  pub readonly tokens: List<Token>,
+  pub readonly clauses: List<Clause>,
+}
+
+// Any text can be read, so that a wording that's half typed still decides losses. An unknown word
+// has no effect, and nor has a phrase with no terms.
+pub fn Policy.new(text: Str) -> Policy {
+  tokens = split_tokens(text)
+  Policy { text, clauses: gather_clauses(tokens), tokens }
+}
+
+const separators = ascii_set(" \t\r\n,.;")
+
+fn split_tokens(text: Str) -> List<Token> {
+  var tokens = List<Token>(), start = text.bytes.skip(0, separators)
+  while start < text.size {
+    end = start + (text.bytes[start..].find_in(separators) else text.size - start)
+    tokens.push(Token { start, end, word: words.look_up(text[start..end]) })
+    start = text.bytes.skip(end, separators)
+  }
+
+  tokens
+}
+
+fn gather_clauses(tokens: [Token]) -> List<Clause> {
+  var clauses = List<Clause>(), clause = Clause { verdict: :pay, phrase: Phrase {} }
+  for position, token in tokens {
+    word = token.word else continue
+    match word {
+      :term(term) => clause.add_term(PlacedTerm { term, position })
+      :joiner(:unless) => clause.let_outs.push(Phrase { joiner_position: position })
+      :joiner(joiner) => {
+        verdict = if joiner is :except { Verdict.refuse } else { Verdict.pay }
+        next = Clause { verdict, phrase: Phrase { joiner_position: position } }
+        clauses.push(replace(edit clause, next))
+      }
+    }
+  }
+
+  clauses.push(clause)
+  clauses
+}
+
+fn Clause.add_term(edit self, placed: PlacedTerm) {
+  if @let_outs.is_empty() { return @phrase.terms.push(placed) }
+  @let_outs[@let_outs.size - 1].terms.push(placed)
+}
+
+pub fn Policy.word_count(self) -> Size { @tokens.size }
+
+pub fn Policy.typed_word(self, position: Size) -> Str {
+  @text[@tokens[position].start..@tokens[position].end]
+}
+
+// Returns the first thing that's wrong with the wording, apart from its length.
+pub fn Policy.flaw(self) -> Flaw? {
+  for position, token in @tokens {
+    word = token.word else return :unknown_word(position)
+    if word is :term(_) { continue }
+    if position == 0 { return :nothing_before(position) }
+    next = @tokens.get(position + 1) else return :nothing_after(position)
+    if next.word is some(:joiner(_)) { return :nothing_after(position) }
+  }
+
+  none
+}
+
+// Terms of one kind are alternatives, and every kind that's mentioned has to be met.
+fn Phrase.fits(self, loss: Loss) -> Bool {
+  not @terms.is_empty() and Kind.all.all(kind => @allows(kind, loss))
+}
+
+fn Phrase.allows(self, kind: Kind, loss: Loss) -> Bool {
+  @terms.all(placed => placed.term.kind() != kind)
+    or @terms.any(placed => placed.term.kind() == kind and placed.term.fits(loss))
+}
+
+fn Clause.applies(self, loss: Loss) -> Bool {
+  @phrase.fits(loss) and not @let_outs.any(let_out => let_out.fits(loss))
+}
+
+// Returns the position of the clause that has the last word.
+pub fn Policy.deciding_clause(self, loss: Loss) -> Size? {
+  @clauses.find_last_where(clause => clause.applies(loss))
+}
+
+pub fn Policy.decide(self, loss: Loss) -> Verdict {
+  if @deciding_clause(loss) is some(at) { @clauses[at].verdict } else { :refuse }
+}

@@ -114,3 +114,38 @@ pub fn Policy.deciding_clause(self, loss: Loss) -> Size? {
 pub fn Policy.decide(self, loss: Loss) -> Verdict {
   if @deciding_clause(loss) is some(at) { @clauses[at].verdict } else { :refuse }
 }
+
+// Returns the positions of the words that decide this loss, in order. They're the words that fit it
+// in the deciding clause, and in any later clause that would have overruled that one but for a
+// let-out. There are none if it's refused just because nothing covers it.
+pub fn Policy.deciding_words(self, loss: Loss) -> List<Size> {
+  decider = @deciding_clause(loss)
+  verdict = @decide(loss)
+  var positions = List<Size>()
+  for at, clause in @clauses {
+    if at == decider {
+      positions += clause.phrase.fitting_words(loss)
+    } else if at > (decider else -1) and clause.verdict != verdict and clause.phrase.fits(loss) {
+      let_out = clause.let_outs.first_where(phrase => phrase.fits(loss))
+        else panic("a clause after the deciding one doesn't apply")
+      positions += clause.phrase.fitting_words(loss) + let_out.fitting_words(loss)
+    }
+  }
+
+  positions
+}
+
+fn Phrase.fitting_words(self, loss: Loss) -> List<Size> {
+  var positions = List<Size>()
+  if @joiner_position is some(position) { positions.push(position) }
+  for placed in @terms {
+    if placed.term.fits(loss) { positions.push(placed.position) }
+  }
+
+  positions
+}
+
+// Returns the words at these positions, with a space between each two.
+pub fn Policy.quote(self, positions: [Size]) -> Text {
+  positions.map(position => @typed_word(position)).join(" ")
+}

@@ -97,3 +97,36 @@ test "a wording pays what the plain model does" (chosen: List<Word>) {
   policy = Policy(wording)
   expect Set.of(all_losses().filter(loss => policy.decide(loss) is :pay)) == model_paid(wording)
 }
+
+fn reason(wording: Str, loss: Loss) -> Text {
+  policy = Policy(wording)
+  policy.quote(policy.deciding_words(loss))
+}
+
+expect reason("silk tea fire rats", tea_rats_tins) == "tea rats"
+expect reason("food", silk_fire_sacks) == ""
+expect reason("food also fire", silk_fire_sacks) == "also fire"
+expect reason("food except rats mould unless sealed", tea_rats_sacks) == "except rats"
+
+expect reason("food except rats mould unless sealed", tea_rats_tins)
+  == "food except rats unless sealed"
+
+expect reason("food except fire unless sealed", tea_rats_tins) == "food"
+expect reason("food unless rats", tea_rats_tins) == "food unless rats"
+expect reason("food also rats unless tins", tea_rats_tins) == "food"
+
+test "the deciding words alone decide the same way" (chosen: List<Word>, loss: Loss) {
+  wording = wording_of(chosen)
+  expect pays(reason(wording, loss), loss) == pays(wording, loss)
+}
+
+test "deciding words are in order, and every term among them fits" (
+  chosen: List<Word>,
+  loss: Loss,
+) {
+  positions = Policy(wording_of(chosen)).deciding_words(loss)
+  expect positions.is_sorted() and Set.of(positions).size == positions.size
+  for position in positions {
+    if chosen[position] is :term(term) { expect term.fits(loss) }
+  }
+}

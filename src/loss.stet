@@ -6,6 +6,11 @@ pub type Packing = crates | casks | tins | sacks | loose
 
 pub data Loss { cargo: Cargo, cause: Cause, packing: Packing }
 
+// Returns how many of cargo, cause and packing the two have in common.
+pub fn Loss.likeness(self, other: Loss) -> Int {
+  [@cargo == other.cargo, @cause == other.cause, @packing == other.packing].count(same => same)
+}
+
 // Returns each possible loss once.
 pub fn all_losses() -> List<Loss> {
   var losses = List<Loss>()

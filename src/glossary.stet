@@ -4,7 +4,7 @@ import extra/tui { Run }
 import ./ink { faint, run, strong, term_run }
 import ./words { Group, Kind, Term }
 
-pub const width = 26
+const width = 26
 
 const group_width = 8
 const members: List<List<Term>> = Group.all.map(group => group.members())
@@ -19,7 +19,7 @@ pub fn show() {
 }
 
 fn section(title: Str, kind: Kind) {
-  ui.label("{title} {"─".repeat(width - title.size - 1)}", style: faint)
+  ink.rule([run(title, faint)])
   for group in Group.all {
     if group.kind == kind { ui.styled_text(group_line(group), wraps: false) }
   }

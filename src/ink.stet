@@ -1,10 +1,14 @@
-// The colors that the screens share, and short ways to make styled text.
+// The colors and the small pieces that the screens share.
+import extra/term_ui as ui
 import extra/tui { Run, Style }
 import ./words { Kind, Term, Word }
 
 pub const plain = Style {}
 pub const faint = Style { dim: true }
 pub const strong = Style { bold: true }
+pub const aside = Style { italic: true }
+pub const good = Style { color: :green }
+pub const bad = Style { color: :red, bold: true }
 
 table kind_color(kind: Kind) -> tui.Color {
   :cargo    => :yellow
@@ -23,3 +27,28 @@ pub fn word_style(word: Word) -> Style {
 pub fn run(text: Str, style: Style = plain) -> Run { Run { text, style } }
 
 pub fn term_run(term: Term) -> Run { run(term.spelling(), word_style(:term(term))) }
+
+pub fn title_bar(left: Str, right: Str) {
+  ui.row(gap: 2, padding: (1, 0), style: Style { reverse: true }, () => {
+    ui.label("THE SMALL PRINT", style: strong)
+    ui.label(left, width: :fill)
+    ui.label(right)
+  })
+}
+
+// A line across its column, with text at either end.
+pub fn rule(left: [Run], right: [Run] = []) {
+  ui.canvas(height: :fixed(1), (edit frame) => {
+    frame.put(0, 0, "─".repeat(frame.columns), faint)
+    frame.put_row(0, 0, left + [run(" "), run("─", faint)])
+    if not right.is_empty() {
+      frame.put_row(frame.columns - tui.row_width(right) - 1, 0, [run(" ")] + right)
+    }
+  })
+}
+
+// Lists keys, each with what it does.
+pub fn key_line(keys: [(Str, Str)]) {
+  runs = keys.flat_map(((key, action)) => [run(key, strong), run(" {action}   ", faint)])
+  ui.styled_text(runs, wraps: false)
+}

@@ -6,6 +6,9 @@ import io
 import screen_io { ScreenIo }
 import terminal
 import extra/term_ui as ui
+import ./campaign
+import ./desk { Desk }
+import ./game { Game }
 import ./view
 
 // A game of wording a cargo insurance policy in very few words.
@@ -17,8 +20,10 @@ const time_to_stop = 5s
 // Takes over the terminal, runs the view until it ends, and then puts the terminal back.
 fn run_on_screen() -> ui.Ending {
   (ending, received) = terminal.full_screen(time_to_stop, screen => with ScreenIo = screen.io() {
-    var state = 0
-    ui.run(edit state, (edit _draft, edit provider) => with ui.View = edit provider { view.show() })
+    var desk = Desk(Game(campaign.levels[0], 1))
+    ui.run(edit desk, view.options, (edit draft, edit provider) => with ui.View = edit provider {
+      view.show(edit draft)
+    })
   })
 
   // If a signal stopped the program, it exits by that signal once main has returned.

@@ -54,6 +54,17 @@ fn stowage(packing: Packing) -> Text {
   if packing is :loose { "stowed loose" } else { "in {packing.name}" }
 }
 
+// Says how the policy decides a loss, and by which words.
+pub fn ruling(policy: Policy, loss: Loss) -> Text {
+  positions = policy.deciding_words(loss)
+  if positions.is_empty() {
+    return "Your policy refuses, since none of its words cover this."
+  }
+
+  verb = if policy.decide(loss) is :pay { "pays" } else { "refuses" }
+  "Your policy {verb}, by “{policy.quote(positions)}”."
+}
+
 const ships: List<Text> = [
   "Patience", "Good Intent", "Dolphin", "Two Sisters", "Prudence", "Lark", "Endeavour", "Hopewell",
   "Merry Widow", "Albatross", "Thrift", "Jolly Tar", "Constant", "Petrel", "Fair Chance", "Minerva",

@@ -1,9 +1,57 @@
+import ./campaign { levels }
+import ./game { Game }
 import ./words { vocabulary }
 
+const down = "\x1b[B"
+
+// Returns the screen after these keys are typed in the first level, whose intention is "food silk".
+fn frame_after(keys: Str) -> tui.Frame {
+  var desk = Desk(Game(levels[0], 1)), session = ui.Session.new((80, 24), options.theme)
+  session.send_keys(keys)
+  session.render((edit provider) => with ui.View = edit provider { show(edit desk) })
+}
+
+fn screen_after(keys: Str) -> Text { frame_after(keys).text() }
+
+// Returns the color of each row in the list of losses.
+fn loss_colors(frame: tui.Frame) -> List<tui.Color> {
+  frame.runs().filter_map(row => {
+    row.first_where(run => run.text.starts_with("✓ ") or run.text.starts_with("✗ "))?.style.color
+  })
+}
+
 test "the screen lists every word, and what each group stands for" {
-  var session = ui.Session.new((80, 24))
-  screen = session.render((edit provider) => with ui.View = edit provider { show() }).text()
+  screen = screen_after("")
   for word in vocabulary { expect screen.words().has(word.spelling()) }
   expect screen.contains("fragile china clocks glass")
   expect screen.contains("theft   pirates crew")
 }
+
+test "losses change color on the key that finishes a word" {
+  expect loss_colors(frame_after("foo"))[..8]
+    == [:red, :red, :red, :red, :green, :green, :green, :green]
+  expect loss_colors(frame_after("food")) == List.filled(8, tui.Color.green)
+  expect screen_after("food").contains("All 8 right. Press Enter to sail.")
+}
+
+test "the deciding words are shown, and underlined in the wording" {
+  frame = frame_after("wool food ")
+  expect frame.text().contains("yes: food") and frame.text().contains("no: not covered")
+  expect frame.text().contains("Your policy pays, by “food”.")
+  expect frame.runs()[3].filter(run => run.style.underline).map(run => run.text) == ["food"]
+  expect screen_after("food{down.repeat(7)}").contains("since none of its words cover this")
+}
+
+test "Tab finishes a word" {
+  expect screen_after("fo\texc\tra\t").contains("food except rats")
+}
+
+test "the screen says why the fleet can't sail" {
+  expect screen_after("food and\r").contains("“and” isn't in the word list.")
+  expect screen_after("except tea\r").contains("“except” needs a phrase before it")
+  expect screen_after("food also\r").contains("“also” needs a cargo")
+  expect screen_after("tea sugar cheese\r").contains("Cut 1 word.")
+  expect screen_after("all\r").contains("can't sail until")
+}
+
+test "a season's claims join the losses" { expect screen_after("food\r").contains("8 of 11 right") }

@@ -1,0 +1,160 @@
+// The main screen: the policy above, the losses and the word list below, and one loss in full.
+import extra/term_ui as ui
+import extra/tui { Run, Style, StyledRange }
+import ./desk { Desk }
+import ./game { Case, Objection }
+import ./glossary
+import ./ink { aside, bad, faint, good, plain, run, strong }
+import ./loss { Loss }
+import ./policy { Policy }
+import ./prose
+
+const max_wording_rows = 3
+
+pub fn show(edit desk: Desk) {
+  // The editor would take Up and Down for its history, but they belong to the list.
+  ui.intercept_keys(event => event is not :key(:up | :down, _) and desk.edit_wording(event))
+  if ui.is_pressed(:tab) { desk.complete_word() }
+
+  ink.title_bar(desk.game.title(), "Season {desk.game.seasons + 1}")
+  ui.column(padding: (1, 0), () => {
+    ui.label(desk.game.brief(), style: aside)
+    wording(desk)
+    ui.row(gap: 1, () => {
+      ui.column(width: :fill, () => case_list(edit desk))
+      glossary.show()
+    })
+
+    if desk.selected_case() is some(case) { case_in_full(case, desk.policy) }
+    footer(desk)
+  })
+}
+
+fn wording(desk: Desk) {
+  ink.rule([run("THE FIRM SHALL PAY FOR", strong)], allowance_meter(desk))
+  is_at_end = desk.editor.after_cursor.is_empty()
+  hint: List<Run> = if is_at_end and desk.completion() is some(rest) {
+    [run(rest, faint)]
+  } else {
+    []
+  }
+
+  ui.with_size(height: :fit, (columns, _) => {
+    (rows, cursor) = desk.editor.visible_rows(columns, max_wording_rows, word_styles(desk), hint)
+    ui.canvas(height: :fixed(rows.size), (edit frame) => {
+      for y, row in rows { frame.put_row(0, y, row) }
+      frame.cursor = cursor
+    })
+  })
+
+  ui.column(height: :fixed(2), () => {
+    reading = prose.reading(desk.policy)
+    if reading.is_empty() { ui.text(desk.game.advice()) } else { ui.text(reading, style: faint) }
+  })
+}
+
+fn allowance_meter(desk: Desk) -> List<Run> {
+  (used, allowance) = (desk.policy.word_count(), desk.game.allowance())
+  boxes = "■".repeat(min(used, allowance)) + "□".repeat(max(allowance - used, 0))
+  [run("{boxes} {used} of {allowance} words", if used > allowance { bad } else { plain })]
+}
+
+// Colors each word by its kind, and underlines those that decide the selected loss.
+fn word_styles(desk: Desk) -> List<StyledRange> {
+  policy = desk.policy
+  deciding =
+    Set.of(if desk.selected_case() is some(case) { policy.deciding_words(case.loss) } else { [] })
+  unfinished = if desk.completion() is none { none } else { desk.word_at_cursor() }
+  List.filled_by(policy.word_count(), position => {
+    token = policy.tokens[position]
+    style = match token.word {
+      some(word) => Style { ..ink.word_style(word), underline: deciding.has(position) }
+      none => if position == unfinished { plain } else { Style { ..bad, strike: true } }
+    }
+
+    StyledRange { start: token.start, end: token.end, style }
+  })
+}
+
+fn case_list(edit desk: Desk) {
+  cases = desk.sorted_cases()
+  ink.rule([run("  " + columns_text("CARGO", "CAUSE", "PACKED", "FIRM") + "YOUR POLICY", faint)])
+  desk.selected = ui.list("losses", cases.size, desk.selected, takes_focus: false, at => {
+    case_row(cases[at], desk.policy)
+  })
+
+  ink.rule(tally(desk, cases))
+}
+
+fn columns_text(cargo: Str, cause: Str, packing: Str, mark: Str) -> Text {
+  cargo.pad_end(7) + cause.pad_end(8) + packing.pad_end(7) + mark.pad_end(7)
+}
+
+fn case_row(case: Case, policy: Policy) {
+  loss = case.loss
+  (tick, style) = if case.is_settled_by(policy) { ("✓", good) } else { ("✗", bad) }
+  facts = columns_text(loss.cargo.name, loss.cause.name, loss.packing.name, case.mark.name)
+  ui.row(style: style, () => {
+    ui.label("{tick} {facts}", width: :fixed(2 + facts.size))
+    ui.with_size(height: :fixed(1), (room, _) => ui.label(short_ruling(policy, loss, room)))
+  })
+}
+
+// Later words overrule earlier ones, so where there's no room for them all, the first are left out.
+fn short_ruling(policy: Policy, loss: Loss, room: Size) -> Text {
+  answer = if policy.decide(loss) is :pay { "yes" } else { "no" }
+  positions = policy.deciding_words(loss)
+  if positions.is_empty() { return "{answer}: not covered" }
+
+  var count = min(positions.size, room)
+  loop {
+    gap = if count < positions.size { "…" } else { " " }
+    text = "{answer}:{gap}{policy.quote(positions.last_items(count))}"
+    if count <= 1 or text.char_count() <= room { return text }
+    count -= 1
+  }
+}
+
+// Has a mark for every case, including those that are scrolled out of sight.
+fn tally(desk: Desk, cases: [Case]) -> List<Run> {
+  if desk.game.objection(desk.policy) is none {
+    return [run("All {cases.size} right. Press Enter to sail.", Style { ..good, bold: true })]
+  }
+
+  right = cases.count(case => case.is_settled_by(desk.policy))
+  marks =
+    cases.map(case => if case.is_settled_by(desk.policy) { run("✓", good) } else { run("✗", bad) })
+  [run("{right} of {cases.size} right ")] + marks
+}
+
+fn case_in_full(case: Case, policy: Policy) {
+  ui.label(prose.story(case.loss), style: aside)
+  ui.label(
+    prose.ruling(policy, case.loss),
+    style: if case.is_settled_by(policy) { good } else { bad },
+  )
+}
+
+fn footer(desk: Desk) {
+  if desk.objection is some(objection) {
+    return ui.label(objection_text(objection, desk), style: bad)
+  }
+
+  ink.key_line([("Enter", "sail"), ("Tab", "finish word"), ("↑↓", "losses"), ("Esc", "quit")])
+}
+
+fn objection_text(objection: Objection, desk: Desk) -> Text {
+  policy = desk.policy
+  match objection {
+    :flawed(:unknown_word(at)) => "“{policy.typed_word(at)}” isn't in the word list."
+    :flawed(:nothing_before(at)) =>
+      "“{policy.typed_word(at)}” needs a phrase before it, such as “all”."
+    :flawed(:nothing_after(at)) =>
+      "“{policy.typed_word(at)}” needs a cargo, a cause or a packing after it."
+    :too_long => {
+      excess = policy.word_count() - desk.game.allowance()
+      "The printer won't set it. Cut {excess.with_noun("word", "words")}."
+    }
+    :unmended => "The fleet can't sail until the policy gets every loss on your desk right."
+  }
+}

@@ -140,7 +140,7 @@ fn footer(desk: Desk) {
     return ui.label(objection_text(objection, desk), style: bad)
   }
 
-  ink.key_line([("Enter", "sail"), ("Tab", "finish word"), ("↑↓", "losses"), ("Esc", "quit")])
+  ink.key_line([("Enter", "sail"), ("Tab", "finish word"), ("↑↓", "losses"), ("Esc", "levels")])
 }
 
 fn objection_text(objection: Objection, desk: Desk) -> Text {

@@ -19,6 +19,7 @@ pub type Game {
   pub readonly cases: List<Case>,
   // How many seasons have been sailed.
   pub readonly seasons: Int = 0,
+  pub readonly is_won: Bool = false,
 }
 
 pub fn Game.new(take level: Level, seed: Int) -> Game {
@@ -32,6 +33,10 @@ pub fn Game.title(self) -> Str { @level.title }
 pub fn Game.brief(self) -> Str { @level.brief }
 pub fn Game.advice(self) -> Str { @level.advice }
 pub fn Game.allowance(self) -> Size { @level.allowance }
+
+pub fn Game.revealed_intention(self) -> Policy? {
+  if @is_won { @level.intention } else { none }
+}
 
 pub fn Case.is_settled_by(self, policy: Policy) -> Bool { policy.decide(@loss) == @mark }
 
@@ -49,7 +54,10 @@ pub fn Game.sail(edit self, policy: Policy) -> Outcome {
   @seasons += 1
   known = @cases.map(case => case.loss)
   claims = evidence.new_claims(policy, @level.intention, known, edit @rng)
-  if claims.is_empty() { return :won }
+  if claims.is_empty() {
+    @is_won = true
+    return :won
+  }
 
   for loss in claims {
     @cases.push(Case { loss, mark: @level.intention.decide(loss), season: @seasons })

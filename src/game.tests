@@ -21,7 +21,9 @@ test "in every level the first impression brings claims, and the intention wins"
     var game = Game(level, seed)
     expect game.sail(level.first_impression) is :claims(claims) and claims.size == 3
     expect game.sail(level.first_impression) == :held_back(:unmended)
+    expect game.revealed_intention() is none
     expect game.sail(level.intention) is :won
+    expect game.revealed_intention() == level.intention
     expect game.seasons == 2 and game.cases.size == 11
   }
 }

@@ -6,9 +6,7 @@ import io
 import screen_io { ScreenIo }
 import terminal
 import extra/term_ui as ui
-import ./campaign
-import ./desk { Desk }
-import ./game { Game }
+import ./app { App }
 import ./view
 
 // A game of wording a cargo insurance policy in very few words.
@@ -18,10 +16,9 @@ data Options is cli.Cli {}
 const time_to_stop = 5s
 
 // Takes over the terminal, runs the view until it ends, and then puts the terminal back.
-fn run_on_screen() -> ui.Ending {
+fn run_on_screen(edit app: App) -> ui.Ending {
   (ending, received) = terminal.full_screen(time_to_stop, screen => with ScreenIo = screen.io() {
-    var desk = Desk(Game(campaign.levels[0], 1))
-    ui.run(edit desk, view.options, (edit draft, edit provider) => with ui.View = edit provider {
+    ui.run(edit app, view.options, (edit draft, edit provider) => with ui.View = edit provider {
       view.show(edit draft)
     })
   })
@@ -33,7 +30,8 @@ fn run_on_screen() -> ui.Ending {
 
 fn main() -> u8 {
   _ = cli.read<Options>("small-print") catch e { return cli.report(e) }
-  ending = run_on_screen() catch e {
+  var app = App(Random.below(Int.max_value()))
+  ending = run_on_screen(edit app) catch e {
     return io.report(1, "small-print: can't use the terminal: {e}")
   }
 

@@ -1,4 +1,5 @@
-// Puts policies and losses into English.
+// Puts policies, losses and results into English.
+import ./game { Game }
 import ./loss { Cargo, Cause, Loss, Packing }
 import ./policy { Phrase, Policy }
 import ./words { Kind, Term }
@@ -64,6 +65,8 @@ pub fn ruling(policy: Policy, loss: Loss) -> Text {
   verb = if policy.decide(loss) is :pay { "pays" } else { "refuses" }
   "Your policy {verb}, by “{policy.quote(positions)}”."
 }
+
+pub fn effort(game: Game) -> Text { game.seasons.with_noun("season", "seasons") }
 
 const ships: List<Text> = [
   "Patience", "Good Intent", "Dolphin", "Two Sisters", "Prudence", "Lark", "Endeavour", "Hopewell",

@@ -1,14 +1,26 @@
-// What the screen shows, and what each key does.
+// Shows the current screen, and handles the keys that lead from one to another.
 import extra/term_ui as ui
 import extra/tui { Style }
-import ./desk { Desk }
+import ./app { App }
 import ./desk_view
+import ./menu_view
+import ./victory_view
 
 // The list of losses never has the focus, since typing always goes to the wording.
 pub const options = ui.Options { theme: ui.Theme { inactive_selection: Style { reverse: true } } }
 
-pub fn show(edit desk: Desk) {
-  desk_view.show(edit desk)
-  if ui.is_pressed(:enter) { _ = desk.sail() }
-  if ui.is_pressed(:escape) { ui.quit() }
+pub fn show(edit app: App) {
+  match app.screen {
+    :menu => menu_view.show(edit app)
+    :desk => {
+      desk_view.show(edit app.desks[app.current])
+      if ui.is_pressed(:enter) { app.sail() }
+      if ui.is_pressed(:escape) { app.open_menu() }
+    }
+    :victory => {
+      victory_view.show(app.desks[app.current])
+      if ui.is_pressed(:enter) { app.move_on() }
+      if ui.is_pressed(:escape) { app.open_menu() }
+    }
+  }
 }

@@ -1,14 +1,29 @@
 import ./campaign { levels }
-import ./game { Game }
 import ./words { vocabulary }
 
 const down = "\x1b[B"
+const escape = "\x1b"
+
+type Player { app: App, session: ui.Session }
+
+fn Player.new(size: (Int, Int) = (80, 24)) -> Player {
+  Player { app: App(1), session: ui.Session.new(size, options.theme) }
+}
+
+fn Player.look(edit self) -> tui.Frame {
+  @session.render((edit provider) => with ui.View = edit provider { show(edit @app) })
+}
+
+fn Player.press(edit self, keys: Str) -> Text {
+  @session.send_keys(keys)
+  @look().text()
+}
 
 // Returns the screen after these keys are typed in the first level, whose intention is "food silk".
 fn frame_after(keys: Str) -> tui.Frame {
-  var desk = Desk(Game(levels[0], 1)), session = ui.Session.new((80, 24), options.theme)
-  session.send_keys(keys)
-  session.render((edit provider) => with ui.View = edit provider { show(edit desk) })
+  var player = Player()
+  _ = player.press("\r{keys}")
+  player.look()
 }
 
 fn screen_after(keys: Str) -> Text { frame_after(keys).text() }
@@ -55,3 +70,38 @@ test "the screen says why the fleet can't sail" {
 }
 
 test "a season's claims join the losses" { expect screen_after("food\r").contains("8 of 11 right") }
+
+test "the firm's wording is shown after a win, and Enter goes on to the next level" {
+  var player = Player()
+  won = player.press("\rsilk food\r")
+  expect won.contains("silk food") and won.contains("food silk")
+  expect player.press("\r").contains(levels[1].brief)
+  expect player.press(escape).contains("won in 1 season")
+}
+
+test "leaving a level keeps the work on its desk" {
+  var player = Player()
+  _ = player.press("{down}\rcloth wat{escape}")
+  expect player.press("{down}\r").contains(levels[2].brief)
+  _ = player.press(escape)
+  expect player.press("\x1b[A\rer").contains("Pay for cloth lost to water.")
+}
+
+test "q is a letter at the desk, and quits from the list of levels" {
+  var player = Player()
+  _ = player.press("\rq{escape}")
+  expect not player.session.has_quit()
+  _ = player.press("q")
+  expect player.session.has_quit()
+}
+
+test "every level can be won from the keyboard" {
+  var player = Player()
+  _ = player.press("\r")
+  for level in levels {
+    expect player.press("{level.intention.text}\r").contains("The firm's own wording")
+    _ = player.press("\r")
+  }
+
+  expect player.app.screen is :menu and player.look().text().contains("12 of 12 won")
+}

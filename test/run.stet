@@ -28,8 +28,12 @@ fn main() {
   :started(child) = exec.start(program, options) else panic("it didn't start")
   terminal = Exec.stream(child, :input) else panic("it has no terminal")
   var screen = tui.Pane.new(80, 24, 0)
-  wait_for(terminal, edit screen, "CARGOES")
+  wait_for(terminal, edit screen, "The Senior Partner")
+  terminal.add("\rfood silk\r".bytes)
+  wait_for(terminal, edit screen, "The firm's own wording")
   terminal.add("\x1b".bytes)
+  wait_for(terminal, edit screen, "won in 1 season")
+  terminal.add("q".bytes)
 
   // Read to the end, since it can't end while the terminal's buffer is full.
   while tasks.limit_waits(10s, () => terminal.next()) is not none {}

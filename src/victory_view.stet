@@ -1,0 +1,30 @@
+// The screen for a level that has been won.
+import extra/term_ui as ui
+import extra/tui { Run, Style }
+import ./desk { Desk }
+import ./ink { faint, good, run }
+import ./policy { Policy }
+import ./prose
+
+pub fn show(desk: Desk) {
+  intention = desk.game.revealed_intention() else panic("only a level that's won has this screen")
+  ink.title_bar(desk.game.title(), "Won in {prose.effort(desk.game)}")
+  ui.column(padding: (1, 0), () => {
+    ui.label("")
+    ui.text(
+      "Watertight. Your policy settles every possible loss just as the firm would.",
+      style: Style { ..good, bold: true },
+    )
+    ui.label("")
+    wording("Your wording", desk.policy)
+    wording("The firm's own wording", intention)
+    ui.spacer()
+    ink.key_line([("Enter", "next level"), ("Esc", "levels")])
+  })
+}
+
+fn wording(title: Str, policy: Policy) {
+  ui.label(title, style: faint)
+  known = policy.tokens.filter_map(token => token.word)
+  ui.styled_text(known.flat_map(word => [run(word.spelling(), ink.word_style(word)), run(" ")]))
+}

@@ -1,21 +1,24 @@
 // The state of the whole program: a desk for each level, and which screen is showing.
-import random
+import random { Rng }
 import ./campaign
 import ./desk { Desk }
 import ./game { Game }
+import ./voyage { Voyage }
 
-pub type Screen = menu | desk | victory
+pub type Screen = menu | desk | at_sea(Voyage) | victory
 
 pub type App {
   pub desks: List<Desk>,
   // The desk that's open, or selected in the menu.
   pub current: Size = 0,
   pub readonly screen: Screen = :menu,
+  rng: Rng,
 }
 
 pub fn App.new(seed: Int) -> App {
   var rng = random.new(seed)
-  App { desks: campaign.levels.map(level => Desk(Game(level, rng.below(Int.max_value())))) }
+  desks = campaign.levels.map(level => Desk(Game(level, rng.below(Int.max_value()))))
+  App { desks, rng }
 }
 
 pub fn App.open_menu(edit self) { @screen = :menu }
@@ -25,7 +28,20 @@ pub fn App.open_level(edit self) {
 }
 
 pub fn App.sail(edit self) {
-  _ = @desks[@current].sail()
+  match @desks[@current].sail() {
+    :held_back(_) => {}
+    :claims(claims) => @screen = :at_sea(Voyage.with_claims(claims))
+    :won => @screen = :at_sea(Voyage.without_disputes(@desks[@current].policy, edit @rng))
+  }
+}
+
+pub fn App.advance_voyage(edit self) {
+  if edit @screen is :at_sea(voyage) { voyage.advance() }
+}
+
+// Skips to the end of the voyage, or goes ashore if it's already over.
+pub fn App.hurry_voyage(edit self) {
+  if edit @screen is :at_sea(voyage) and not voyage.is_over() { return voyage.finish() }
   @open_level()
 }
 

@@ -5,6 +5,9 @@ import ./app { App }
 import ./desk_view
 import ./menu_view
 import ./victory_view
+import ./voyage_view
+
+const voyage_step_time = 70ms
 
 // The list of losses never has the focus, since typing always goes to the wording.
 pub const options = ui.Options { theme: ui.Theme { inactive_selection: Style { reverse: true } } }
@@ -16,6 +19,11 @@ pub fn show(edit app: App) {
       desk_view.show(edit app.desks[app.current])
       if ui.is_pressed(:enter) { app.sail() }
       if ui.is_pressed(:escape) { app.open_menu() }
+    }
+    :at_sea(voyage) => {
+      voyage_view.show(voyage, app.desks[app.current])
+      if not voyage.is_over() and ui.every("voyage", voyage_step_time) { app.advance_voyage() }
+      if ui.is_pressed(:enter) or ui.is_pressed(:escape) { app.hurry_voyage() }
     }
     :victory => {
       victory_view.show(app.desks[app.current])

@@ -2,6 +2,9 @@ import ./campaign { levels }
 import ./words { vocabulary }
 
 const down = "\x1b[B"
+
+// These keys sail, skip the voyage and go ashore.
+const season = "\r\r\r"
 const escape = "\x1b"
 
 type Player { app: App, session: ui.Session }
@@ -16,6 +19,15 @@ fn Player.look(edit self) -> tui.Frame {
 
 fn Player.press(edit self, keys: Str) -> Text {
   @session.send_keys(keys)
+  @look().text()
+}
+
+fn Player.watch(edit self, steps: Int) -> Text {
+  for _ in 0..steps {
+    @session.advance(voyage_step_time)
+    _ = @look()
+  }
+
   @look().text()
 }
 
@@ -69,11 +81,13 @@ test "the screen says why the fleet can't sail" {
   expect screen_after("all\r").contains("can't sail until")
 }
 
-test "a season's claims join the losses" { expect screen_after("food\r").contains("8 of 11 right") }
+test "a season's claims join the losses" {
+  expect screen_after("food{season}").contains("8 of 11 right")
+}
 
 test "the firm's wording is shown after a win, and Enter goes on to the next level" {
   var player = Player()
-  won = player.press("\rsilk food\r")
+  won = player.press("\rsilk food{season}")
   expect won.contains("silk food") and won.contains("food silk")
   expect player.press("\r").contains(levels[1].brief)
   expect player.press(escape).contains("won in 1 season")
@@ -99,9 +113,30 @@ test "every level can be won from the keyboard" {
   var player = Player()
   _ = player.press("\r")
   for level in levels {
-    expect player.press("{level.intention.text}\r").contains("The firm's own wording")
+    expect player.press("{level.intention.text}{season}").contains("The firm's own wording")
     _ = player.press("\r")
   }
 
   expect player.app.screen is :menu and player.look().text().contains("12 of 12 won")
+}
+
+test "a voyage brings its claims in one at a time, and then waits" {
+  var player = Player()
+  expect player.press("\rfood\r").count("✗") == 0
+  expect player.watch(10).count("✗ The firm would have paid.") == 1
+  expect player.watch(30).count("✗ The firm would have paid.") == 2
+  home = player.watch(60)
+  expect home.count("✗") == 3 and home.contains("with 3 claims for your desk")
+  expect player.session.next_timeout() is none
+  expect player.press("\r").contains("Season 2")
+}
+
+test "a winning voyage has losses that the firm agrees with" {
+  home = screen_after("food silk\r\r")
+  expect home.count("✓ The firm agrees.") == 3 and home.count("Your policy pays") == 2
+  expect home.contains("nobody has found a thing to argue about")
+}
+
+test "keys at sea don't reach the wording" {
+  expect screen_after("food\rxyz\r\x7f\r").contains("Pay for food.")
 }

@@ -30,6 +30,8 @@ fn main() {
   var screen = tui.Pane.new(80, 24, 0)
   wait_for(terminal, edit screen, "The Senior Partner")
   terminal.add("\rfood silk\r".bytes)
+  wait_for(terminal, edit screen, "The fleet is home")
+  terminal.add("\r".bytes)
   wait_for(terminal, edit screen, "The firm's own wording")
   terminal.add("\x1b".bytes)
   wait_for(terminal, edit screen, "won in 1 season")

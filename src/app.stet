@@ -5,7 +5,7 @@ import ./desk { Desk }
 import ./game { Game }
 import ./voyage { Voyage }
 
-pub type Screen = menu | desk | at_sea(Voyage) | victory
+pub type Screen = menu | desk | rules | at_sea(Voyage) | victory
 
 pub type App {
   pub desks: List<Desk>,
@@ -22,6 +22,8 @@ pub fn App.new(seed: Int) -> App {
 }
 
 pub fn App.open_menu(edit self) { @screen = :menu }
+
+pub fn App.open_rules(edit self) { @screen = :rules }
 
 pub fn App.open_level(edit self) {
   @screen = if @desks[@current].game.is_won { :victory } else { :desk }

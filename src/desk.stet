@@ -67,6 +67,8 @@ pub fn Desk.complete_word(edit self) {
   @reread()
 }
 
+pub fn Desk.take_hint(edit self) { @game.take_hint() }
+
 // Afterward the first loss that the wording gets wrong is selected, if there is one.
 pub fn Desk.sail(edit self) -> Outcome {
   outcome = @game.sail(@policy)

@@ -2,7 +2,7 @@
 import extra/term_ui as ui
 import extra/tui { Run, Style, StyledRange }
 import ./desk { Desk }
-import ./game { Case, Objection }
+import ./game { Case, Game, Objection }
 import ./glossary
 import ./ink { aside, bad, faint, good, plain, run, strong }
 import ./loss { Loss }
@@ -12,13 +12,18 @@ import ./prose
 const max_wording_rows = 3
 
 pub fn show(edit desk: Desk) {
-  // The editor would take Up and Down for its history, but they belong to the list.
-  ui.intercept_keys(event => event is not :key(:up | :down, _) and desk.edit_wording(event))
+  ui.intercept_keys(event => not is_command(event) and desk.edit_wording(event))
+  if ui.is_pressed(:char('!')) { desk.take_hint() }
   if ui.is_pressed(:tab) { desk.complete_word() }
 
   ink.title_bar(desk.game.title(), "Season {desk.game.seasons + 1}")
   ui.column(padding: (1, 0), () => {
-    ui.label(desk.game.brief(), style: aside)
+    if desk.game.hints > 0 {
+      hint_line(desk.game)
+    } else {
+      ui.label(desk.game.brief(), style: aside)
+    }
+
     wording(desk)
     ui.row(gap: 1, () => {
       ui.column(width: :fill, () => case_list(edit desk))
@@ -28,6 +33,23 @@ pub fn show(edit desk: Desk) {
     if desk.selected_case() is some(case) { case_in_full(case, desk.policy) }
     footer(desk)
   })
+}
+
+// The editor would take these keys too, as text or to go through its history.
+fn is_command(event: tui.Event) -> Bool { event is :key(:up | :down | :char('!') | :char('?'), _) }
+
+fn hint_line(game: Game) {
+  var runs: List<Run> = [run("Hint:", faint)]
+  for glimpse in game.glimpses() {
+    piece = match glimpse {
+      :shown(word) => ink.word_run(word)
+      :blank(kind) => run("{kind.name}?", Style { ..faint, color: ink.kind_color(kind) })
+    }
+
+    runs += [run(" "), piece]
+  }
+
+  ui.styled_text(runs)
 }
 
 fn wording(desk: Desk) {
@@ -140,7 +162,14 @@ fn footer(desk: Desk) {
     return ui.label(objection_text(objection, desk), style: bad)
   }
 
-  ink.key_line([("Enter", "sail"), ("Tab", "finish word"), ("↑↓", "losses"), ("Esc", "levels")])
+  ink.key_line([
+    ("Enter", "sail"),
+    ("Tab", "complete"),
+    ("↑↓", "losses"),
+    ("!", "hint"),
+    ("?", "rules"),
+    ("Esc", "levels"),
+  ])
 }
 
 fn objection_text(objection: Objection, desk: Desk) -> Text {

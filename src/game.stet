@@ -1,9 +1,10 @@
-// One level in play. Only this module sees the level's intention, until the level is won.
+// One level in play. Other modules learn its intention only from marks and hints, until it's won.
 import random { Rng }
 import ./evidence
 import ./level { Level }
 import ./loss { Loss }
 import ./policy { Flaw, Policy, Verdict }
+import ./words { Kind, Word }
 
 // A loss on the player's desk, with the firm's mark. A past loss has season 0.
 pub data Case { loss: Loss, mark: Verdict, season: Int }
@@ -13,12 +14,16 @@ pub type Objection = flawed(Flaw) | too_long | unmended
 
 pub type Outcome = held_back(Objection) | claims(List<Loss>) | won
 
+// One word of the intention, as far as the hints have shown it.
+pub type Glimpse = shown(Word) | blank(Kind)
+
 pub type Game {
   level: Level,
   rng: Rng,
   pub readonly cases: List<Case>,
   // How many seasons have been sailed.
   pub readonly seasons: Int = 0,
+  pub readonly hints: Size = 0,
   pub readonly is_won: Bool = false,
 }
 
@@ -64,4 +69,34 @@ pub fn Game.sail(edit self, policy: Policy) -> Outcome {
   }
 
   :claims(claims)
+}
+
+// The first hint shows the intention's outline, and each one after that fills in a blank.
+pub fn Game.has_more_hints(self) -> Bool {
+  @hints <= @level.intention.known_words().count(word => blank_kind(word) is not none)
+}
+
+pub fn Game.take_hint(edit self) {
+  if @has_more_hints() { @hints += 1 }
+}
+
+// Returns nothing before the first hint.
+pub fn Game.glimpses(self) -> List<Glimpse> {
+  var glimpses = List<Glimpse>(), blanks = 0
+  if @hints == 0 { return glimpses }
+  for word in @level.intention.known_words() {
+    if blank_kind(word) is some(kind) {
+      blanks += 1
+      glimpses.push(if blanks < @hints { :shown(word) } else { :blank(kind) })
+    } else {
+      glimpses.push(:shown(word))
+    }
+  }
+
+  glimpses
+}
+
+// Returns none for a word that's part of the outline, which is a joiner or `all`.
+fn blank_kind(word: Word) -> Kind? {
+  if word is :term(term) and term is not :everything { term.kind() } else { none }
 }

@@ -80,3 +80,18 @@ test "whatever is added to a right wording, it wins just if it's still right" (e
 
   expect (game.sail(policy) is :won) == (is_right and extra.size <= 5 and policy.flaw() is none)
 }
+
+test "hints show the outline, then one term at a time, and then run out" {
+  var game = game_of("food except rats", "food", 3)
+  (food, rats) = (Glimpse.shown(:term(:group(:food))), Glimpse.shown(:term(:cause(:rats))))
+  joiner = Glimpse.shown(:joiner(:except))
+  expect game.glimpses().is_empty()
+  game.take_hint()
+  expect game.glimpses() == [:blank(:cargo), joiner, :blank(:cause)]
+  game.take_hint()
+  expect game.glimpses() == [food, joiner, :blank(:cause)]
+  game.take_hint()
+  expect game.glimpses() == [food, joiner, rats] and not game.has_more_hints()
+  game.take_hint()
+  expect game.hints == 3
+}

@@ -10,7 +10,7 @@ pub const aside = Style { italic: true }
 pub const good = Style { color: :green }
 pub const bad = Style { color: :red, bold: true }
 
-table kind_color(kind: Kind) -> tui.Color {
+pub table kind_color(kind: Kind) -> tui.Color {
   :cargo    => :yellow
   :cause    => :cyan
   :packing  => :magenta
@@ -26,7 +26,9 @@ pub fn word_style(word: Word) -> Style {
 
 pub fn run(text: Str, style: Style = plain) -> Run { Run { text, style } }
 
-pub fn term_run(term: Term) -> Run { run(term.spelling(), word_style(:term(term))) }
+pub fn word_run(word: Word) -> Run { run(word.spelling(), word_style(word)) }
+
+pub fn term_run(term: Term) -> Run { word_run(:term(term)) }
 
 pub fn title_bar(left: Str, right: Str) {
   ui.row(gap: 2, padding: (1, 0), style: Style { reverse: true }, () => {

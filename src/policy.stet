@@ -75,6 +75,8 @@ fn Clause.add_term(edit self, placed: PlacedTerm) {
 
 pub fn Policy.word_count(self) -> Size { @tokens.size }
 
+pub fn Policy.known_words(self) -> List<Word> { @tokens.filter_map(token => token.word) }
+
 pub fn Policy.typed_word(self, position: Size) -> Str {
   @text[@tokens[position].start..@tokens[position].end]
 }

@@ -66,7 +66,10 @@ pub fn ruling(policy: Policy, loss: Loss) -> Text {
   "Your policy {verb}, by “{policy.quote(positions)}”."
 }
 
-pub fn effort(game: Game) -> Text { game.seasons.with_noun("season", "seasons") }
+pub fn effort(game: Game) -> Text {
+  help = if game.hints == 0 { "unaided" } else { "with {game.hints.with_noun("hint", "hints")}" }
+  "{game.seasons.with_noun("season", "seasons")}, {help}"
+}
 
 const ships: List<Text> = [
   "Patience", "Good Intent", "Dolphin", "Two Sisters", "Prudence", "Lark", "Endeavour", "Hopewell",

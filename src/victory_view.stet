@@ -2,7 +2,7 @@
 import extra/term_ui as ui
 import extra/tui { Run, Style }
 import ./desk { Desk }
-import ./ink { faint, good, run }
+import ./ink { faint, good, run, word_run }
 import ./policy { Policy }
 import ./prose
 
@@ -25,6 +25,5 @@ pub fn show(desk: Desk) {
 
 fn wording(title: Str, policy: Policy) {
   ui.label(title, style: faint)
-  known = policy.tokens.filter_map(token => token.word)
-  ui.styled_text(known.flat_map(word => [run(word.spelling(), ink.word_style(word)), run(" ")]))
+  ui.styled_text(policy.known_words().flat_map(word => [word_run(word), run(" ")]))
 }

@@ -4,6 +4,7 @@ import extra/tui { Style }
 import ./app { App }
 import ./desk_view
 import ./menu_view
+import ./rules_view
 import ./victory_view
 import ./voyage_view
 
@@ -18,7 +19,14 @@ pub fn show(edit app: App) {
     :desk => {
       desk_view.show(edit app.desks[app.current])
       if ui.is_pressed(:enter) { app.sail() }
+      if ui.is_pressed(:char('?')) { app.open_rules() }
       if ui.is_pressed(:escape) { app.open_menu() }
+    }
+    :rules => {
+      rules_view.show()
+      if ui.is_pressed(:enter) or ui.is_pressed(:escape) or ui.is_pressed(:char('?')) {
+        app.open_level()
+      }
     }
     :at_sea(voyage) => {
       voyage_view.show(voyage, app.desks[app.current])

@@ -140,3 +140,16 @@ test "a winning voyage has losses that the firm agrees with" {
 test "keys at sea don't reach the wording" {
   expect screen_after("food\rxyz\r\x7f\r").contains("Pay for food.")
 }
+
+test "hints appear above the wording, and are counted in the result" {
+  expect screen_after("!").contains("Hint: cargo? cargo?")
+  expect screen_after("fo!!od").contains("Hint: food cargo?")
+  expect screen_after("fo!!od silk{season}").contains("Won in 1 season, with 2 hints")
+  expect screen_after("food silk{season}").contains("Won in 1 season, unaided")
+}
+
+test "the rules fit the screen, and closing them goes back to the wording" {
+  expect screen_after("?").contains("Any wording that decides")
+    and not screen_after("?").contains("…")
+  expect screen_after("fo?{each("?", "\r")}od").contains("Pay for food.")
+}

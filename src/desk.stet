@@ -12,6 +12,7 @@ pub type Desk {
   pub readonly policy: Policy,
   // A position in `sorted_cases`.
   pub selected: Size = 0,
+  pub shows_chart: Bool = false,
   // Why the fleet was last held back, until the wording changes.
   pub readonly objection: Objection? = none,
 }

@@ -1,6 +1,7 @@
 // The main screen: the policy above, the losses and the word list below, and one loss in full.
 import extra/term_ui as ui
 import extra/tui { Run, Style, StyledRange }
+import ./chart
 import ./desk { Desk }
 import ./game { Case, Game, Objection }
 import ./glossary
@@ -14,6 +15,7 @@ const max_wording_rows = 3
 pub fn show(edit desk: Desk) {
   ui.intercept_keys(event => not is_command(event) and desk.edit_wording(event))
   if ui.is_pressed(:char('!')) { desk.take_hint() }
+  if ui.is_pressed(:char('=')) { desk.shows_chart = not desk.shows_chart }
   if ui.is_pressed(:tab) { desk.complete_word() }
 
   ink.title_bar(desk.game.title(), "Season {desk.game.seasons + 1}")
@@ -25,18 +27,13 @@ pub fn show(edit desk: Desk) {
     }
 
     wording(desk)
-    ui.row(gap: 1, () => {
-      ui.column(width: :fill, () => case_list(edit desk))
-      glossary.show()
-    })
-
-    if desk.selected_case() is some(case) { case_in_full(case, desk.policy) }
+    if desk.shows_chart { losses_on_chart(desk) } else { losses_in_list(edit desk) }
     footer(desk)
   })
 }
 
 // The editor would take these keys too, as text or to go through its history.
-fn is_command(event: tui.Event) -> Bool { event is :key(:up | :down | :char('!') | :char('?'), _) }
+fn is_command(event: tui.Event) -> Bool { event is :key(:up | :down | :char('!' | '=' | '?'), _) }
 
 fn hint_line(game: Game) {
   var runs: List<Run> = [run("Hint:", faint)]
@@ -96,6 +93,23 @@ fn word_styles(desk: Desk) -> List<StyledRange> {
 
     StyledRange { start: token.start, end: token.end, style }
   })
+}
+
+fn losses_on_chart(desk: Desk) {
+  ink.rule([run("EVERY POSSIBLE LOSS", faint)])
+  ui.column(height: :fill, () => chart.show(desk.policy, desk.game.cases))
+  ink.rule(tally(desk, desk.sorted_cases()))
+  chart.legend()
+  ui.label("Losses on your desk: p the firm pays, r it refuses. A red capital is wrong.")
+}
+
+fn losses_in_list(edit desk: Desk) {
+  ui.row(gap: 1, () => {
+    ui.column(width: :fill, () => case_list(edit desk))
+    glossary.show()
+  })
+
+  if desk.selected_case() is some(case) { case_in_full(case, desk.policy) }
 }
 
 fn case_list(edit desk: Desk) {
@@ -164,8 +178,9 @@ fn footer(desk: Desk) {
 
   ink.key_line([
     ("Enter", "sail"),
-    ("Tab", "complete"),
+    ("Tab", "finish"),
     ("↑↓", "losses"),
+    ("=", if desk.shows_chart { "list" } else { "chart" }),
     ("!", "hint"),
     ("?", "rules"),
     ("Esc", "levels"),

@@ -51,6 +51,10 @@ pub fn rule(left: [Run], right: [Run] = []) {
 
 // Lists keys, each with what it does.
 pub fn key_line(keys: [(Str, Str)]) {
-  runs = keys.flat_map(((key, action)) => [run(key, strong), run(" {action}   ", faint)])
-  ui.styled_text(runs, wraps: false)
+  ui.row(
+    gap: 3,
+    () => for (key, action) in keys {
+      ui.styled_text([run(key, strong), run(" {action}", faint)], wraps: false)
+    },
+  )
 }

@@ -2,7 +2,7 @@
 
 pub type Cargo = tea | sugar | cheese | silk | wool | cotton | china | clocks | glass
 pub type Cause = storm | wreck | fire | leak | rats | mould | pirates | crew
-pub type Packing = crates | casks | tins | sacks | loose
+pub type Packing = crates | kegs | tins | sacks | loose
 
 pub data Loss { cargo: Cargo, cause: Cause, packing: Packing }
 

@@ -1,6 +1,7 @@
 // The screen for a level that has been won.
 import extra/term_ui as ui
 import extra/tui { Run, Style }
+import ./chart
 import ./desk { Desk }
 import ./ink { faint, good, run, word_run }
 import ./policy { Policy }
@@ -18,7 +19,9 @@ pub fn show(desk: Desk) {
     ui.label("")
     wording("Your wording", desk.policy)
     wording("The firm's own wording", intention)
-    ui.spacer()
+    ui.label("")
+    ui.column(height: :fill, () => chart.show(desk.policy, []))
+    chart.legend()
     ink.key_line([("Enter", "next level"), ("Esc", "levels")])
   })
 }

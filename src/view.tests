@@ -153,3 +153,32 @@ test "the rules fit the screen, and closing them goes back to the wording" {
     and not screen_after("?").contains("…")
   expect screen_after("fo?{each("?", "\r")}od").contains("Pay for food.")
 }
+
+test "the chart shows what the wording pays, and which losses it gets wrong" {
+  chart = screen_after("food=")
+
+  // Two aren't cells.
+  expect chart.contains("EVERY POSSIBLE LOSS") and chart.count("■") == 120 - 4 + 2
+  tea_row = screen_after("=tea fire tins").lines().first_where(line => line.starts_with(" tea    "))
+  expect tea_row is some(line)
+    and line.words().get(3) is some(block)
+    and block.char_list()[2] == '■'
+  expect screen_after("food{season}=")
+    .lines()
+    .any(line => line.starts_with(" silk") and line.count("P") == 3)
+  expect screen_after("food==").contains("CARGOES")
+}
+
+test "a win shows the chart of all that's paid" {
+  expect screen_after("food silk{season}").count("■") == 160 + 1  // One is in the legend.
+}
+
+test "nothing on the desk is cut off at 80 by 24, in any level" {
+  var player = Player()
+  for _ in levels {
+    expect not player.press("\r").contains("…") and not player.press("!").contains("…")
+    expect not player.press("=").contains("…")
+    _ = player.press(escape)
+    _ = player.press(down)
+  }
+}

@@ -38,8 +38,8 @@ fn Group.includes(self, loss: Loss) -> Bool {
     :water => loss.cause is :storm | :wreck | :leak
     :neglect => loss.cause is :leak | :rats | :mould
     :theft => loss.cause is :pirates | :crew
-    :wooden => loss.packing is :crates | :casks
-    :sealed => loss.packing is :casks | :tins
+    :wooden => loss.packing is :crates | :kegs
+    :sealed => loss.packing is :kegs | :tins
     :flimsy => loss.packing is :sacks | :loose
   }
 }

@@ -3,11 +3,13 @@ import random { Rng }
 import ./campaign
 import ./desk { Desk }
 import ./game { Game }
+import ./market
 import ./voyage { Voyage }
 
 pub type Screen = menu | desk | rules | at_sea(Voyage) | victory
 
 pub type App {
+  // The campaign comes first, and then the commissions. Winning the last one adds another.
   pub desks: List<Desk>,
   // The desk that's open, or selected in the menu.
   pub current: Size = 0,
@@ -18,7 +20,14 @@ pub type App {
 pub fn App.new(seed: Int) -> App {
   var rng = random.new(seed)
   desks = campaign.levels.map(level => Desk(Game(level, rng.below(Int.max_value()))))
-  App { desks, rng }
+  var app = App { desks, rng }
+  app.add_commission()
+  app
+}
+
+fn App.add_commission(edit self) {
+  level = market.commission(@desks.size - campaign.levels.size + 1, edit @rng)
+  @desks.push(Desk(Game(level, @rng.below(Int.max_value()))))
 }
 
 pub fn App.open_menu(edit self) { @screen = :menu }
@@ -33,7 +42,10 @@ pub fn App.sail(edit self) {
   match @desks[@current].sail() {
     :held_back(_) => {}
     :claims(claims) => @screen = :at_sea(Voyage.with_claims(claims))
-    :won => @screen = :at_sea(Voyage.without_disputes(@desks[@current].policy, edit @rng))
+    :won => {
+      @screen = :at_sea(Voyage.without_disputes(@desks[@current].policy, edit @rng))
+      if @current == @desks.size - 1 { @add_commission() }
+    }
   }
 }
 
@@ -47,9 +59,8 @@ pub fn App.hurry_voyage(edit self) {
   @open_level()
 }
 
-// Opens the next level that hasn't been won, or the menu if there's none after this one.
+// Opens the next level that hasn't been won.
 pub fn App.move_on(edit self) {
-  skipped = @desks[@current..].find_where(desk => not desk.game.is_won) else return @open_menu()
-  @current += skipped
+  while @desks[@current].game.is_won { @current += 1 }
   @open_level()
 }

@@ -11,7 +11,7 @@ const welcome = "You are the new underwriter at Small & Sons, marine insurers. T
 
 pub fn show(edit app: App) {
   won = app.desks.count(desk => desk.game.is_won)
-  ink.title_bar("", "{won} of {app.desks.size} won")
+  ink.title_bar("", "{won.with_noun("level", "levels")} won")
   ui.column(gap: 1, padding: (1, 0), () => {
     ui.label("")
     ui.text(welcome)

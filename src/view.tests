@@ -117,7 +117,16 @@ test "every level can be won from the keyboard" {
     _ = player.press("\r")
   }
 
-  expect player.app.screen is :menu and player.look().text().contains("12 of 12 won")
+  expect player.look().text().contains("Commission No. 1")
+  expect player.press(escape).contains("12 levels won")
+}
+
+test "hints lead all the way to a win, and a commission is followed by another" {
+  var player = Player()
+  hinted = player.press("{down.repeat(levels.size)}\r{"!".repeat(9)}")
+  wording = hinted.lines()[1].trim_prefix(" Hint: ")
+  expect player.press("{wording}{season}").contains("Watertight")
+  expect player.press("\r").contains("Commission No. 2")
 }
 
 test "a voyage brings its claims in one at a time, and then waits" {

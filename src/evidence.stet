@@ -33,12 +33,19 @@ pub fn past_losses(level: Level, edit rng: Rng) -> List<Loss> {
 
 // Returns every possible loss that the two decide differently.
 pub fn differences(policy: Policy, intention: Policy) -> List<Loss> {
+  claim every loss: Loss {
+    result.has(loss) == (policy.decide(loss) != intention.decide(loss))
+  }
+
   all_losses().filter(loss => policy.decide(loss) != intention.decide(loss))
 }
 
 // Returns a few of the differences, or none if there aren't any. First they show different
 // mistakes, then they contrast with a loss that's `known`, and then they're unlike one another.
 pub fn new_claims(policy: Policy, intention: Policy, known: [Loss], edit rng: Rng) -> List<Loss> {
+  claim result.is_empty() == every loss: Loss { policy.decide(loss) == intention.decide(loss) }
+  claim every loss in result { policy.decide(loss) != intention.decide(loss) }
+
   choose(differences(policy, intention), max_claims_per_season, edit rng, (loss, chosen) => {
     repeats = chosen.count(other => is_same_mistake(loss, other, policy, intention))
     contrast = if is_near_miss(loss, known, intention) { 0 } else { 2 }
@@ -67,6 +74,9 @@ fn choose(
   edit rng: Rng,
   cost: fn(Loss, [Loss]) -> Int,
 ) -> List<Loss> {
+  claim result.size == min(count, (old candidates).size)
+  claim every loss in result { (old candidates).has(loss) }
+
   rng.shuffle(edit candidates)
   var chosen = List<Loss>()
   while chosen.size < count {

@@ -26,6 +26,9 @@ pub type Game {
   pub readonly hints: Size = 0,
   pub readonly is_won: Bool = false,
 }
+  // The firm never changes its mind, and every mark on the desk is what it intends.
+  claim every method { identical(@level, old @level) }
+  claim every case in @cases { case.mark == @level.intention.decide(case.loss) }
 
 pub fn Game.new(take level: Level, seed: Int) -> Game {
   var rng = random.new(seed)
@@ -54,6 +57,33 @@ pub fn Game.objection(self, policy: Policy) -> Objection? {
 
 // Sends the fleet out for a season under this policy, and puts any claims on the desk.
 pub fn Game.sail(edit self, policy: Policy) -> Outcome {
+  // A readable wording inside the allowance wins just when it decides every loss as the firm does.
+  claim (result is :won)
+    == (policy.flaw() is none
+      and policy.word_count() <= @level.allowance
+      and every loss: Loss { policy.decide(loss) == @level.intention.decide(loss) })
+  claim @is_won == (old @is_won or result is :won)
+
+  // Nobody sails over the allowance, and being held back costs nothing.
+  claim if policy.word_count() > @level.allowance { result is :held_back(_) }
+  claim if result is :held_back(_) { identical(self, old self) }
+
+  // Any other season brings claims that are new, and that the wording gets wrong.
+  claim if result is :claims(claims) {
+    claims.size > 0 and every loss in claims {
+      policy.decide(loss) != @level.intention.decide(loss)
+        and every case in old @cases { case.loss != loss }
+    }
+  }
+
+  // The claims join the desk, and nothing ever leaves it.
+  claim every case in old @cases { @cases.has(case) }
+  claim if result is :claims(claims) {
+    every loss in claims {
+      any case in @cases { case.loss == loss }
+    }
+  }
+
   if @objection(policy) is some(objection) { return :held_back(objection) }
 
   @seasons += 1
@@ -69,6 +99,14 @@ pub fn Game.sail(edit self, policy: Policy) -> Outcome {
   }
 
   :claims(claims)
+}
+
+// However the game has gone, the player is never at a dead end: the firm's own wording would win.
+pub fn can_still_be_won(take game: Game) -> Bool {
+  claim result
+
+  intention = copy game.level.intention
+  game.sail(intention) is :won
 }
 
 // The first hint shows the intention's outline, and each one after that fills in a blank.

@@ -13,6 +13,8 @@ pub fn Loss.likeness(self, other: Loss) -> Int {
 
 // Returns each possible loss once.
 pub fn all_losses() -> List<Loss> {
+  claim every loss: Loss { result.has(loss) }
+
   var losses = List<Loss>()
   for cargo in Cargo.all {
     for cause in Cause.all {

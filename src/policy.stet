@@ -96,6 +96,8 @@ pub fn Policy.flaw(self) -> Flaw? {
 
 // Terms of one kind are alternatives, and every kind that's mentioned has to be met.
 fn Phrase.fits(self, loss: Loss) -> Bool {
+  claim result == describes(self, loss)
+
   not @terms.is_empty() and Kind.all.all(kind => @allows(kind, loss))
 }
 
@@ -113,7 +115,28 @@ pub fn Policy.deciding_clause(self, loss: Loss) -> Size? {
   @clauses.find_last_where(clause => clause.applies(loss))
 }
 
+// The rules as the player is told them, for claims. They're worded apart from the code on purpose.
+spec fn describes(phrase: Phrase, loss: Loss) -> Bool {
+  phrase.terms.size > 0 and every placed in phrase.terms {
+    any other in phrase.terms {
+      other.term.kind() == placed.term.kind() and other.term.fits(loss)
+    }
+  }
+}
+
+spec fn says(clause: Clause, verdict: Verdict, loss: Loss) -> Bool {
+  clause.verdict == verdict
+    and describes(clause.phrase, loss)
+    and every let_out in clause.let_outs { not describes(let_out, loss) }
+}
+
 pub fn Policy.decide(self, loss: Loss) -> Verdict {
+  // A loss is paid just when some clause pays it, and no later one refuses it.
+  claim (result is :pay) == any at in 0..@clauses.size {
+    says(@clauses[at], :pay, loss)
+      and every later in at + 1..@clauses.size { not says(@clauses[later], :refuse, loss) }
+  }
+
   if @deciding_clause(loss) is some(at) { @clauses[at].verdict } else { :refuse }
 }
 

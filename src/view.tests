@@ -191,3 +191,58 @@ test "nothing on the desk is cut off at 80 by 24, in any level" {
     _ = player.press(down)
   }
 }
+
+type Action =
+  | word(words.Word)
+  | text(Text)
+  | paste(Text)
+  | key(tui.Key, tui.Mods)
+  | offered(u8)
+  | sail_a_season
+  | resize(Cells, Cells)
+  | wait
+
+type Cells = Int where 0 <= it <= 120
+
+fn Player.act(edit self, action: Action) {
+  match action {
+    :word(word) => @session.send_keys("{word.spelling()} ")
+    :text(text) => @session.send_keys(text)
+    :paste(text) => @session.send_event(:paste(text))
+    :key(key, mods) => @session.send_event(:key(key, mods))
+    :offered(choice) => {
+      events = @session.active_events()
+      if not events.is_empty() { @session.send_event(events[choice % events.size]) }
+    }
+    :sail_a_season => @session.send_keys(season)
+    :resize(columns, rows) => @session.resize((columns, rows))
+    :wait => @session.advance(1s)
+  }
+
+  _ = @look()
+}
+
+test "whatever she does, the policy is what's typed and no mark changes" (actions: List<Action>) {
+  set_time_limit(120s)
+  var player = Player()
+  _ = player.press("\rfood ")
+  for action in actions {
+    before = player.app.desks.map(desk => desk.game.cases)
+    player.act(action)
+    for at, cases in before {
+      desk = player.app.desks[at]
+      expect desk.policy.text == desk.editor.text()
+      expect desk.game.cases[..cases.size] == cases
+    }
+  }
+}
+
+test "every screen can be drawn at any size" (columns: Cells, rows: Cells) {
+  set_time_limit(120s)
+  var player = Player((columns, rows))
+  for keys in ["", "\r", "food ex!", "=", "?", "\r=\x7f\x7f\r", "\r", "\rsilk\r\r", "\r"] {
+    _ = player.press(keys)
+  }
+
+  expect player.app.screen is :victory
+}

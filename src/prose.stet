@@ -85,32 +85,66 @@ pub fn ship_name(loss: Loss) -> Str {
 }
 
 pub fn story(loss: Loss) -> Text {
-  "{ship_name(loss)}, {loss.cargo.name} {stowage(loss.packing)}: {mishap(loss.cause, loss.cargo)}"
+  tale = mishap(loss.cause, family(loss.cargo), (Int(loss.cargo) + Int(loss.packing)) % 2)
+  "{ship_name(loss)}, {loss.cargo.name} {stowage(loss.packing)}: {tale}"
 }
 
-table mishap(cause: Cause, cargo: Cargo) -> Str {
-  :storm   | :tea or :sugar or :cheese => "a gale served it to the Bay of Biscay."
-  :storm   | :silk or :wool or :cotton => "a storm spread it over three counties."
-  :storm   | _                         => "a storm rearranged it, quite finely."
-  :wreck   | :tea or :sugar or :cheese => "wrecked. The crabs have never eaten so well."
-  :wreck   | :silk or :wool or :cotton => "wrecked. Cornwall is dressing well this year."
-  :wreck   | _                         => "wrecked on a rock that was on the chart."
-  :fire    | :tea or :sugar or :cheese => "a fire in the hold. It smelled wonderful."
-  :fire    | :silk or :wool or :cotton => "the mate looked for a fire risk, by candle."
-  :fire    | _                         => "the cook's fire got out, and went below."
-  :leak    | :tea or :sugar or :cheese => "a slow leak made nine tons of cold soup."
-  :leak    | :silk or :wool or :cotton => "it stopped a leak, by soaking all of it up."
-  :leak    | _                         => "a leak left it six weeks under the bilge."
-  :rats    | :tea or :sugar or :cheese => "the rats came ashore too stout to run."
-  :rats    | :silk or :wool or :cotton => "eleven generations of rats slept in it."
-  :rats    | _                         => "rats gnawed the lashings, and down it came."
-  :mould   | :tea or :sugar or :cheese => "it arrived in a coat of green mould."
-  :mould   | :silk or :wool or :cotton => "mould added a pattern that nobody ordered."
-  :mould   | _                         => "mould got in where no cloth can follow."
-  :pirates | :tea or :sugar or :cheese => "pirates took it, and asked about biscuits."
-  :pirates | :silk or :wool or :cotton => "last seen on a very well dressed pirate."
-  :pirates | _                         => "pirates took it, with surprising care."
-  :crew    | :tea or :sugar or :cheese => "the crew know nothing, and aren't hungry."
-  :crew    | :silk or :wool or :cotton => "the crew all have new waistcoats."
-  :crew    | _                         => "the crew's mothers each got a nice present."
+type Family = food | cloth | fragile
+
+table family(cargo: Cargo) -> Family {
+  :tea or :sugar or :cheese   => :food
+  :silk or :wool or :cotton   => :cloth
+  :china or :clocks or :glass => :fragile
+}
+
+// Each mishap has two tellings, so that a season's claims don't all read alike.
+table mishap(cause: Cause, goods: Family, telling: Int) -> Str {
+  :storm   | :food    | 0 => "a gale served it to the Bay of Biscay."
+  :storm   | :food    | _ => "a storm washed it over the side, by the ton."
+  :storm   | :cloth   | 0 => "a storm spread it over three counties."
+  :storm   | :cloth   | _ => "it made a fine spare sail, until the storm."
+  :storm   | :fragile | 0 => "a storm rearranged it, quite finely."
+  :storm   | :fragile | _ => "a hurricane taught it to fly, briefly."
+  :wreck   | :food    | 0 => "wrecked. The crabs have never eaten so well."
+  :wreck   | :food    | _ => "the pilot found a new island, with the keel."
+  :wreck   | :cloth   | 0 => "wrecked. Cornwall dresses well this year."
+  :wreck   | :cloth   | _ => "she sank in sight of the owner's window."
+  :wreck   | :fragile | 0 => "wrecked on a rock that was on the chart."
+  :wreck   | :fragile | _ => "it lies in nine fathoms, and in good order."
+  :fire    | :food    | 0 => "a fire in the hold. It smelled wonderful."
+  :fire    | :food    | _ => "lightning struck, and cooked it through."
+  :fire    | :cloth   | 0 => "the mate looked for a fire risk, by candle."
+  :fire    | :cloth   | _ => "the fire was seen from two countries."
+  :fire    | :fragile | 0 => "the cook's fire got out, and went below."
+  :fire    | :fragile | _ => "it was the first thing thrown at the fire."
+  :leak    | :food    | 0 => "a slow leak made nine tons of cold soup."
+  :leak    | :food    | _ => "a leak salted it, rather more than to taste."
+  :leak    | :cloth   | 0 => "it stopped a leak, by soaking all of it up."
+  :leak    | :cloth   | _ => "after the leak it would only fit a doll."
+  :leak    | :fragile | 0 => "a leak left it six weeks under the bilge."
+  :leak    | :fragile | _ => "the carpenter meant to see to that leak."
+  :rats    | :food    | 0 => "the rats came ashore too stout to run."
+  :rats    | :food    | _ => "the ship's cat came to terms with the rats."
+  :rats    | :cloth   | 0 => "eleven generations of rats slept in it."
+  :rats    | :cloth   | _ => "the rats have turned it all into lace."
+  :rats    | :fragile | 0 => "rats gnawed the lashings, and down it came."
+  :rats    | :fragile | _ => "the rats held races in it, all the way home."
+  :mould   | :food    | 0 => "it arrived in a coat of green mould."
+  :mould   | :food    | _ => "the mould on it has interested a botanist."
+  :mould   | :cloth   | 0 => "mould added a pattern that nobody ordered."
+  :mould   | :cloth   | _ => "the mould could be smelled from the pier."
+  :mould   | :fragile | 0 => "mould got in where no cloth can follow."
+  :mould   | :fragile | _ => "under the mould, there was more mould."
+  :pirates | :food    | 0 => "pirates took it, and asked about biscuits."
+  :pirates | :food    | _ => "pirates came for gold, and stayed for lunch."
+  :pirates | :cloth   | 0 => "last seen on a very well dressed pirate."
+  :pirates | :cloth   | _ => "pirates cut it up for flags."
+  :pirates | :fragile | 0 => "pirates took it, with surprising care."
+  :pirates | :fragile | _ => "pirates used it for target practice."
+  :crew    | :food    | 0 => "the crew know nothing, and aren't hungry."
+  :crew    | :food    | _ => "the crew tested it daily, until it was gone."
+  :crew    | :cloth   | 0 => "the crew all have new waistcoats."
+  :crew    | :cloth   | _ => "the crew traded it for a parrot."
+  :crew    | :fragile | 0 => "the crew's mothers each got a nice present."
+  :crew    | :fragile | _ => "the crew lost it at cards in Lisbon."
 }

@@ -18,9 +18,9 @@ test "q quits, and the terminal is put back" {
   expect Stdout.out.contains("Grocer")
 }
 
-test "Ctrl-C isn't a success" {
+test "Ctrl-C stops it on any screen, and isn't a success" {
   run_as_written()
-  Stdin.after(1s, "\x03")
+  Stdin.after(1s, each("\x03", "\rfo\x03", "\r?\x03", "\rfood\r\x03"))
   expect main() == 130
 }
 

@@ -3,6 +3,7 @@ import extra/term_ui as ui
 import extra/tui { Style }
 import ./app { App }
 import ./desk_view
+import ./ink
 import ./menu_view
 import ./rules_view
 import ./victory_view
@@ -13,7 +14,20 @@ const voyage_step_time = 70ms
 // The list of losses never has the focus, since typing always goes to the wording.
 pub const options = ui.Options { theme: ui.Theme { inactive_selection: Style { reverse: true } } }
 
+// Every screen is laid out for this size. A smaller one still works, but loses some of the text.
+const min_columns = 80
+const min_rows = 24
+
 pub fn show(edit app: App) {
+  ui.with_size((columns, rows) => {
+    show_screen(edit app)
+    if columns < min_columns or rows < min_rows {
+      ui.label("Enlarge the window to {min_columns} by {min_rows}.", style: ink.bad)
+    }
+  })
+}
+
+fn show_screen(edit app: App) {
   match app.screen {
     :menu => menu_view.show(edit app)
     :desk => {

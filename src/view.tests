@@ -246,3 +246,9 @@ test "every screen can be drawn at any size" (columns: Cells, rows: Cells) {
 
   expect player.app.screen is :victory
 }
+
+test "a window that's too small says so" {
+  var small = Player(each((79, 24), (80, 23))), enough = Player()
+  expect small.press("\r").contains("Enlarge the window to 80 by 24.")
+  expect not enough.press("\r").contains("Enlarge")
+}

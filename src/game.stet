@@ -6,8 +6,8 @@ import ./loss { Loss }
 import ./policy { Flaw, Policy, Verdict }
 import ./words { Kind, Word }
 
-// A loss on the player's desk, with the firm's mark. A past loss has season 0.
-pub data Case { loss: Loss, mark: Verdict, season: Int }
+// A loss on the player's desk, with the firm's mark.
+pub data Case { loss: Loss, mark: Verdict }
 
 // Why the fleet can't sail under a wording.
 pub type Objection = flawed(Flaw) | too_long | unmended
@@ -33,7 +33,7 @@ pub type Game {
 pub fn Game.new(take level: Level, seed: Int) -> Game {
   var rng = random.new(seed)
   losses = evidence.past_losses(level, edit rng)
-  cases = losses.map(loss => Case { loss, mark: level.intention.decide(loss), season: 0 })
+  cases = losses.map(loss => Case { loss, mark: level.intention.decide(loss) })
   Game { level, rng, cases }
 }
 
@@ -95,7 +95,7 @@ pub fn Game.sail(edit self, policy: Policy) -> Outcome {
   }
 
   for loss in claims {
-    @cases.push(Case { loss, mark: @level.intention.decide(loss), season: @seasons })
+    @cases.push(Case { loss, mark: @level.intention.decide(loss) })
   }
 
   :claims(claims)

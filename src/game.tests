@@ -42,7 +42,7 @@ test "any wording with the same decisions wins" {
 test "a wording that's wrong about one loss in 360 is caught" {
   var game = game_of("food except tea rats tins", "food", 5)
   expect game.sail(Policy("food")) == :claims([Loss { cargo: :tea, cause: :rats, packing: :tins }])
-  expect game.cases.last()?.mark == :refuse and game.cases.last()?.season == 1
+  expect game.cases.last()?.mark == :refuse
 }
 
 test "a wording that's held back costs no season" {

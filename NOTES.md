@@ -16,3 +16,18 @@
    differs on even one, I don't.
 5. A season that I don't win brings claims that I haven't seen, and my wording got each one wrong.
 6. I can't sail, or win, with more words than the allowance.
+
+## Other rules that a player would notice
+- Every word counts toward the allowance, including `all`, `also`, `except` and `unless`. Capitals
+  don't matter, and commas, full stops and semicolons are only spaces.
+- An unknown word, or a joiner with no phrase on one side, is unreadable and keeps the fleet in
+  port. While she types, an unknown word or an empty phrase has no effect on any decision.
+- The allowance is exactly the length of the firm's wording, and no word of that can be struck out.
+- A level opens with four losses to pay and four to refuse. They also fit a simpler, wrong wording.
+- A season brings three claims, or all that there are if that's fewer. They show different mistakes
+  where they can.
+- The losses and the commissions are drawn afresh in each run. The twelve intentions stay the same.
+- The first hint shows the outline of the firm's wording, and each later one fills in a word. Hints
+  cost nothing, but the result counts them beside the seasons.
+- The firm's wording is shown in full after a win, and that level can't be replayed in the same run.
+- Leaving a level keeps its desk as it was. Winning the last commission adds another.

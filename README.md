@@ -45,6 +45,7 @@ back in English.
 - Sailing wins just when the wording is readable, is inside the allowance, and decides every
   possible loss as the intention does. What counts as readable, and as a word, is only tested.
 - A wording that's over the allowance never sails, and being held back changes nothing in the game.
+  A readable one that's inside it, and is right about every loss on the desk, always sails.
 - A season that isn't won brings at least one claim. Each is new, the wording gets it wrong, and it
   joins the desk.
 - There's no dead end: at any point, the firm's own wording would win.

@@ -68,7 +68,14 @@ pub fn Game.sail(edit self, policy: Policy) -> Outcome {
   claim if policy.word_count() > @level.allowance { result is :held_back(_) }
   claim if result is :held_back(_) { identical(self, old self) }
 
-  // Any other season brings claims that are new, and that the wording gets wrong.
+  // A readable wording that fits the allowance and every mark on the desk always gets to sail.
+  claim if result is :held_back(_) {
+    policy.flaw() is not none
+      or policy.word_count() > @level.allowance
+      or any case in @cases { policy.decide(case.loss) != case.mark }
+  }
+
+  // A season that isn't won brings claims that are new, and that the wording gets wrong.
   claim if result is :claims(claims) {
     claims.size > 0 and every loss in claims {
       policy.decide(loss) != @level.intention.decide(loss)

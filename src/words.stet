@@ -101,5 +101,9 @@ pub const vocabulary: List<Word> = Joiner.all.map(joiner => Word.joiner(joiner))
 
 // Returns the word with this spelling, in capitals or not.
 pub fn look_up(spelling: Str) -> Word? {
+  claim every word: Word {
+    (result == word) == word.spelling().equals_no_case_ascii(spelling)
+  }
+
   vocabulary.first_where(word => word.spelling().equals_no_case_ascii(spelling))
 }

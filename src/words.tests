@@ -16,3 +16,36 @@ test "a group fits just the losses that its listed members fit" (group: Group, l
 test "every cargo, cause and packing is in a group" {
   for term in single_terms() { expect Group.all.any(group => group.members().has(term)) }
 }
+
+// The claims about decisions all take `fits` on trust, so this says what it means a second time.
+table meaning(group: Group) -> Str {
+  :food    => "tea sugar cheese"
+  :cloth   => "silk wool cotton"
+  :fragile => "china clocks glass"
+  :luxury  => "tea silk china"
+  :peril   => "storm wreck fire"
+  :water   => "storm wreck leak"
+  :neglect => "leak rats mould"
+  :theft   => "pirates crew"
+  :wooden  => "crates kegs"
+  :sealed  => "kegs tins"
+  :flimsy  => "sacks loose"
+}
+
+test "each term fits just the losses that it names, and is of the kind that it names" {
+  for word in vocabulary {
+    :term(term) = word else continue
+    names = if term is :group(group) { meaning(group) } else { term.spelling() }
+    for loss in all_losses() {
+      facts: [(Kind, Str); 4] = [
+        (:cargo, loss.cargo.name),
+        (:cause, loss.cause.name),
+        (:packing, loss.packing.name),
+        (:anything, "all"),
+      ]
+      named = facts.first_where(((_, fact)) => names.words().has(fact))
+      expect term.fits(loss) == (named is not none)
+      if named is some((kind, _)) { expect term.kind() == kind }
+    }
+  }
+}

@@ -28,25 +28,69 @@ pub type Policy {
   pub readonly tokens: List<Token>,
   pub readonly clauses: List<Clause>,
 }
+  claim are_tokens_of(@text, @tokens)
 
 // Any text can be read, so that a wording that's half typed still decides losses. An unknown word
 // has no effect, and nor has a phrase with no terms.
 pub fn Policy.new(text: Str) -> Policy {
+  claim result.text == text
+
   tokens = split_tokens(text)
   Policy { text, clauses: gather_clauses(tokens), tokens }
 }
 
 const separators = ascii_set(" \t\r\n,.;")
 
+// What counts as a word, for claims. A gap is a space, a punctuation mark or an end of the text.
+spec fn is_gap(text: [u8], at: Int) -> Bool {
+  at < 0 or at >= text.size or text[at] is ' ' | '\t' | '\r' | '\n' | ',' | '.' | ';'
+}
+
+spec fn starts_word(text: [u8], at: Int) -> Bool { is_gap(text, at - 1) and not is_gap(text, at) }
+
+spec fn word_starts(text: [u8], end: Int) -> [Int] {
+  range_list(0, end).filter(at => starts_word(text, at))
+}
+
+// A token runs up to the next gap, and holds the word that's spelled there, if there is one.
+spec fn is_token_of(text: [u8], token: Token) -> Bool {
+  token.start < token.end <= text.size
+    and is_gap(text, token.end)
+    and every at in token.start..token.end { not is_gap(text, at) }
+    and every word: Word {
+      (token.word == word) == word.spelling().equals_no_case_ascii(text[token.start..token.end])
+    }
+}
+
+// There's a token wherever a word starts, in order, and there are no others.
+spec fn are_tokens_of(text: [u8], tokens: [Token]) -> Bool {
+  tokens.map(token => Int(token.start)) == word_starts(text, text.size)
+    and every token in tokens { is_token_of(text, token) }
+}
+
 fn split_tokens(text: Str) -> List<Token> {
+  claim are_tokens_of(text, result)
+
   var tokens = List<Token>(), start = text.bytes.skip(0, separators)
+  proof no_word_starts(text, 0, start)
   while start < text.size {
+    invariant 0 <= start <= text.size and (start == text.size or starts_word(text, start))
+    invariant tokens.map(token => Int(token.start)) == word_starts(text, start)
+    invariant every token in tokens { is_token_of(text, token) }
+
     end = start + (text.bytes[start..].find_in(separators) else text.size - start)
     tokens.push(Token { start, end, word: words.look_up(text[start..end]) })
+    prove word_starts(text, start + 1) == word_starts(text, start) + [start]
+    proof no_word_starts(text, start + 1, text.bytes.skip(end, separators))
     start = text.bytes.skip(end, separators)
   }
 
   tokens
+}
+
+proof fn no_word_starts(text: [u8], from: Int, to: Int) {
+  require 0 <= from <= to, every at in from..to { not starts_word(text, at) }
+  claim word_starts(text, to) == word_starts(text, from)
 }
 
 fn gather_clauses(tokens: [Token]) -> List<Clause> {
@@ -73,7 +117,12 @@ fn Clause.add_term(edit self, placed: PlacedTerm) {
   @let_outs[@let_outs.size - 1].terms.push(placed)
 }
 
-pub fn Policy.word_count(self) -> Size { @tokens.size }
+pub fn Policy.word_count(self) -> Size {
+  // Every word that was typed counts toward the allowance, whether or not it's known.
+  claim result == word_starts(@text, @text.size).size
+
+  @tokens.size
+}
 
 pub fn Policy.known_words(self) -> List<Word> { @tokens.filter_map(token => token.word) }
 
@@ -81,8 +130,34 @@ pub fn Policy.typed_word(self, position: Size) -> Str {
   @text[@tokens[position].start..@tokens[position].end]
 }
 
+spec fn is_term_at(tokens: [Token], at: Int) -> Bool {
+  0 <= at < tokens.size and tokens[at].word is some(:term(_))
+}
+
+spec fn is_joiner_at(tokens: [Token], at: Int) -> Bool {
+  0 <= at < tokens.size and tokens[at].word is some(:joiner(_))
+}
+
+// Every word is known, and every joiner stands between two terms.
+spec fn is_readable(tokens: [Token]) -> Bool {
+  every at in 0..tokens.size {
+    is_term_at(tokens, at)
+      or (is_joiner_at(tokens, at) and is_term_at(tokens, at - 1) and is_term_at(tokens, at + 1))
+  }
+}
+
 // Returns the first thing that's wrong with the wording, apart from its length.
 pub fn Policy.flaw(self) -> Flaw? {
+  claim (result is none) == is_readable(@tokens)
+
+  // The word that's blamed really is at fault.
+  claim match result {
+    some(:unknown_word(at)) => at < @tokens.size and @tokens[at].word is none
+    some(:nothing_before(at)) => is_joiner_at(@tokens, at) and not is_term_at(@tokens, at - 1)
+    some(:nothing_after(at)) => is_joiner_at(@tokens, at) and not is_term_at(@tokens, at + 1)
+    none => true
+  }
+
   for position, token in @tokens {
     word = token.word else return :unknown_word(position)
     if word is :term(_) { continue }

@@ -29,6 +29,7 @@ pub type Policy {
   pub readonly clauses: List<Clause>,
 }
   claim are_tokens_of(@text, @tokens)
+  claim are_clauses_of(@tokens, @clauses)
 
 // Any text can be read, so that a wording that's half typed still decides losses. An unknown word
 // has no effect, and nor has a phrase with no terms.
@@ -93,9 +94,55 @@ proof fn no_word_starts(text: [u8], from: Int, to: Int) {
   claim word_starts(text, to) == word_starts(text, from)
 }
 
+// How the clauses come from the words, for claims. These write clauses out, where the code reads
+// them in.
+spec data PlacedWord { word: Word, position: Int }
+
+spec fn typed_words(tokens: [Token], end: Int) -> [PlacedWord] {
+  if end <= 0 or end > tokens.size { return [] }
+  word = tokens[end - 1].word else return typed_words(tokens, end - 1)
+  typed_words(tokens, end - 1) + [PlacedWord { word, position: end - 1 }]
+}
+
+spec fn phrase_words(phrase: Phrase, joiner: Joiner) -> [PlacedWord] {
+  terms =
+    phrase.terms.map(placed => PlacedWord { word: :term(placed.term), position: placed.position })
+  position = phrase.joiner_position else return terms
+  [PlacedWord { word: :joiner(joiner), position }] + terms
+}
+
+spec fn clause_words(clause: Clause) -> [PlacedWord] {
+  phrase_words(clause.phrase, if clause.verdict is :pay { :also } else { :except })
+    + clause.let_outs.flat_map(let_out => phrase_words(let_out, :unless))
+}
+
+spec fn written_out(clauses: [Clause]) -> [PlacedWord] {
+  clauses.flat_map(clause => clause_words(clause))
+}
+
+// The opening phrase pays, and it's the only one with no joiner. So there's just one set of clauses
+// that's written out as any given words.
+spec fn is_joined(clause: Clause, is_first: Bool) -> Bool {
+  (clause.phrase.joiner_position is none) == is_first
+    and (clause.verdict is :pay or not is_first)
+    and every let_out in clause.let_outs { let_out.joiner_position is not none }
+}
+
+// Writing the clauses out again gives every known word that was typed, each in its place.
+spec fn are_clauses_of(tokens: [Token], clauses: [Clause]) -> Bool {
+  written_out(clauses) == typed_words(tokens, tokens.size)
+    and every at, clause in clauses { is_joined(clause, at == 0) }
+}
+
 fn gather_clauses(tokens: [Token]) -> List<Clause> {
+  claim are_clauses_of(tokens, result)
+
   var clauses = List<Clause>(), clause = Clause { verdict: :pay, phrase: Phrase {} }
   for position, token in tokens {
+    invariant written_out(clauses) + clause_words(clause) == typed_words(tokens, position)
+    invariant is_joined(clause, clauses.size == 0)
+    invariant every at, done in clauses { is_joined(done, at == 0) }
+
     word = token.word else continue
     match word {
       :term(term) => clause.add_term(PlacedTerm { term, position })
@@ -113,6 +160,9 @@ fn gather_clauses(tokens: [Token]) -> List<Clause> {
 }
 
 fn Clause.add_term(edit self, placed: PlacedTerm) {
+  claim clause_words(self)
+    == clause_words(old self) + [PlacedWord { word: :term(placed.term), position: placed.position }]
+
   if @let_outs.is_empty() { return @phrase.terms.push(placed) }
   @let_outs[@let_outs.size - 1].terms.push(placed)
 }

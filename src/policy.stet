@@ -128,10 +128,23 @@ spec fn is_joined(clause: Clause, is_first: Bool) -> Bool {
     and every let_out in clause.let_outs { let_out.joiner_position is not none }
 }
 
+spec fn stands_in(tokens: [Token], phrase: Phrase) -> Bool {
+  (phrase.joiner_position is not some(at) or is_joiner_at(tokens, at))
+    and every placed in phrase.terms {
+      placed.position < tokens.size and tokens[placed.position].word == :term(placed.term)
+    }
+}
+
+// Each position that the clause holds points to the word that it should.
+spec fn is_typed(tokens: [Token], clause: Clause) -> Bool {
+  stands_in(tokens, clause.phrase)
+    and every let_out in clause.let_outs { stands_in(tokens, let_out) }
+}
+
 // Writing the clauses out again gives every known word that was typed, each in its place.
 spec fn are_clauses_of(tokens: [Token], clauses: [Clause]) -> Bool {
   written_out(clauses) == typed_words(tokens, tokens.size)
-    and every at, clause in clauses { is_joined(clause, at == 0) }
+    and every at, clause in clauses { is_joined(clause, at == 0) and is_typed(tokens, clause) }
 }
 
 fn gather_clauses(tokens: [Token]) -> List<Clause> {
@@ -140,8 +153,8 @@ fn gather_clauses(tokens: [Token]) -> List<Clause> {
   var clauses = List<Clause>(), clause = Clause { verdict: :pay, phrase: Phrase {} }
   for position, token in tokens {
     invariant written_out(clauses) + clause_words(clause) == typed_words(tokens, position)
-    invariant is_joined(clause, clauses.size == 0)
-    invariant every at, done in clauses { is_joined(done, at == 0) }
+    invariant is_joined(clause, clauses.size == 0) and is_typed(tokens, clause)
+    invariant every at, done in clauses { is_joined(done, at == 0) and is_typed(tokens, done) }
 
     word = token.word else continue
     match word {
@@ -265,14 +278,73 @@ pub fn Policy.decide(self, loss: Loss) -> Verdict {
   if @deciding_clause(loss) is some(at) { @clauses[at].verdict } else { :refuse }
 }
 
+// A phrase bears on a loss by its joiner, and by each of its terms that fits the loss.
+spec fn bears_by(phrase: Phrase, loss: Loss, position: Size) -> Bool {
+  phrase.joiner_position == position
+    or any placed in phrase.terms { placed.position == position and placed.term.fits(loss) }
+}
+
+spec fn is_in_force(clause: Clause, loss: Loss) -> Bool { says(clause, clause.verdict, loss) }
+
+// No clause after this one is in force.
+spec fn is_unopposed(clauses: [Clause], at: Int, loss: Loss) -> Bool {
+  every later, clause in clauses { later <= at or not is_in_force(clause, loss) }
+}
+
+// A clause that's in force turns on the words of its phrase. One that would have reversed the
+// verdict turns on those too, and on the words of the first let-out that stopped it.
+spec fn turns_on(clause: Clause, verdict: Verdict, loss: Loss, position: Size) -> Bool {
+  if is_in_force(clause, loss) { return bears_by(clause.phrase, loss, position) }
+  if clause.verdict == verdict or not describes(clause.phrase, loss) { return false }
+  bears_by(clause.phrase, loss, position) or any first, let_out in clause.let_outs {
+    describes(let_out, loss)
+      and every earlier in 0..first { not describes(clause.let_outs[earlier], loss) }
+      and bears_by(let_out, loss, position)
+  }
+}
+
+spec fn is_relevant(tokens: [Token], at: Int, loss: Loss) -> Bool {
+  is_joiner_at(tokens, at)
+    or (is_term_at(tokens, at) and tokens[at].word is some(:term(term)) and term.fits(loss))
+}
+
 // Returns the positions of the words that decide this loss, in order. They're the words that fit it
 // in the deciding clause, and in any later clause that would have overruled that one but for a
 // let-out. There are none if it's refused just because nothing covers it.
 pub fn Policy.deciding_words(self, loss: Loss) -> List<Size> {
+  // They're just the words that the deciding clause, and those after it, turn on.
+  claim every position: Size {
+    result.has(position) == any at, clause in @clauses {
+      is_unopposed(@clauses, at, loss) and turns_on(clause, @decide(loss), loss, position)
+    }
+  }
+
+  // She's never left without a reason, unless no clause refuses the loss or even offers to pay it.
+  claim result.is_empty() == every clause in @clauses {
+    not says(clause, :refuse, loss)
+      and not (clause.verdict is :pay and describes(clause.phrase, loss))
+  }
+
+  // Each is a word that she typed, and none is a term that has nothing to do with the loss.
+  claim every position in result { is_relevant(@tokens, position, loss) }
+
   decider = @deciding_clause(loss)
   verdict = @decide(loss)
   var positions = List<Size>()
   for at, clause in @clauses {
+    invariant every position: Size {
+      positions.has(position) == any done in 0..at {
+        is_unopposed(@clauses, done, loss) and turns_on(@clauses[done], verdict, loss, position)
+      }
+    }
+
+    invariant positions.is_empty() == every done in 0..at {
+      done < (decider else -1)
+        or (done != decider
+          and (@clauses[done].verdict == verdict or not describes(@clauses[done].phrase, loss)))
+    }
+
+    prove is_unopposed(@clauses, at, loss) == (at >= (decider else -1))
     if at == decider {
       positions += clause.phrase.fitting_words(loss)
     } else if at > (decider else -1) and clause.verdict != verdict and clause.phrase.fits(loss) {
@@ -286,6 +358,9 @@ pub fn Policy.deciding_words(self, loss: Loss) -> List<Size> {
 }
 
 fn Phrase.fitting_words(self, loss: Loss) -> List<Size> {
+  claim every position: Size { result.has(position) == bears_by(self, loss, position) }
+  claim if describes(self, loss) { not result.is_empty() }
+
   var positions = List<Size>()
   if @joiner_position is some(position) { positions.push(position) }
   for placed in @terms {

@@ -130,3 +130,16 @@ test "deciding words are in order, and every term among them fits" (
     if chosen[position] is :term(term) { expect term.fits(loss) }
   }
 }
+
+test "words that take cover away are always named" (
+  chosen: List<Word>,
+  joiner: Joiner,
+  term: Term,
+) {
+  (before, added) = (wording_of(chosen), "{joiner.name} {term.spelling()}")
+  for loss in all_losses() {
+    if pays(before, loss) and not pays("{before} {added}", loss) {
+      expect reason("{before} {added}", loss).ends_with(added)
+    }
+  }
+}

@@ -8,7 +8,6 @@ import ./words { vocabulary }
 pub type Desk {
   pub readonly game: Game,
   pub readonly editor: Editor,
-  // This is always the editor's text, read as a policy.
   pub readonly policy: Policy,
   // A position in `sorted_cases`.
   pub selected: Size = 0,
@@ -16,8 +15,17 @@ pub type Desk {
   // Why the fleet was last held back, until the wording changes.
   pub readonly objection: Objection? = none,
 }
+  // The policy that's judged and that sails is the text in the editor, and nothing else.
+  claim @policy.text == @editor.before_cursor + @editor.after_cursor
+  // The wording that's shown after a win is one that wins.
+  claim if @game.is_won { @game.is_won_by(@policy) }
+  claim every method { @game.carries_on(old @game) }
 
-pub fn Desk.new(take game: Game) -> Desk { Desk { game, editor: Editor([]), policy: Policy("") } }
+pub fn Desk.new(take game: Game) -> Desk {
+  proved require not game.is_won
+
+  Desk { game, editor: Editor([]), policy: Policy("") }
+}
 
 // Losses to pay come first, and like stays beside like, so that patterns stand out.
 pub fn Desk.sorted_cases(self) -> List<Case> {
@@ -28,18 +36,22 @@ pub fn Desk.sorted_cases(self) -> List<Case> {
 
 pub fn Desk.selected_case(self) -> Case? { @sorted_cases().get(@selected) }
 
-// Returns false if the event isn't one that edits a line.
+// Returns false if the event isn't one that edits a line, or if the level is won.
 pub fn Desk.edit_wording(edit self, event: tui.Event) -> Bool {
-  is_handled = @editor.handle_event(event)
-  @reread()
-  is_handled
+  @revise((edit editor) => editor.handle_event(event))
 }
 
-fn Desk.reread(edit self) {
+// Makes a change in the editor, and reads the policy again. A wording that has won stays as it is.
+fn Desk.revise(edit self, change: fn(edit Editor) -> Bool) -> Bool {
+  if @game.is_won { return false }
+  is_handled = change(edit @editor)
   text = @editor.text()
-  if text == @policy.text { return }
-  @policy = Policy(text)
-  @objection = none
+  if text != @policy.text {
+    @policy = Policy(text)
+    @objection = none
+  }
+
+  is_handled
 }
 
 // Returns the position of the word that ends at the cursor.
@@ -58,20 +70,27 @@ pub fn Desk.completion(self) -> Text? {
 
 pub fn Desk.complete_word(edit self) {
   rest = @completion() else return
-  cursor = @editor.before_cursor.size
-  _ = @editor.replace(
-    cursor,
-    cursor,
-    if @editor.after_cursor.is_empty() { "{rest} " } else { rest },
-  )
-  @editor.end_undo_step()
-  @reread()
+  _ = @revise((edit editor) => {
+    cursor = editor.before_cursor.size
+    _ = editor.replace(
+      cursor,
+      cursor,
+      if editor.after_cursor.is_empty() { "{rest} " } else { rest },
+    )
+    editor.end_undo_step()
+    true
+  })
 }
 
 pub fn Desk.take_hint(edit self) { @game.take_hint() }
 
 // Afterward the first loss that the wording gets wrong is selected, if there is one.
 pub fn Desk.sail(edit self) -> Outcome {
+  // What's on the desk is what sails, and sailing doesn't change a letter of it.
+  claim (result is :won) == @game.is_won_by(@policy)
+  claim @game.is_won == (result is :won)
+  claim identical(@editor, old @editor)
+
   outcome = @game.sail(@policy)
   @objection = if outcome is :held_back(objection) { objection } else { none }
   if @sorted_cases().find_where(case => not case.is_settled_by(@policy)) is some(at) {

@@ -43,3 +43,10 @@ test "after a season, one of its claims is selected" {
     and desk.selected_case() is some(case)
     and claims.has(case.loss)
 }
+
+test "a wording that has won can't be changed" {
+  var desk = desk_with("food silk")
+  expect desk.sail() is :won
+  expect not desk.edit_wording(:key(:backspace, :plain))
+  expect desk.editor.text() == "food silk"
+}

@@ -27,10 +27,27 @@ pub type Game {
   pub readonly is_won: Bool = false,
 }
   // The firm never changes its mind, and every mark on the desk is what it intends.
-  claim every method { identical(@level, old @level) }
+  claim every method { @carries_on(old self) }
   claim every case in @cases { case.mark == @level.intention.decide(case.loss) }
 
+// It's the same level, and no mark or win has been taken back.
+pub spec fn Game.carries_on(self, earlier: Game) -> Bool {
+  identical(@level, earlier.level)
+    and earlier.cases.is_prefix_of(@cases)
+    and (@is_won or not earlier.is_won)
+}
+
+pub spec fn Game.intends(self, loss: Loss) -> Verdict { @level.intention.decide(loss) }
+
+pub spec fn Game.is_won_by(self, policy: Policy) -> Bool {
+  policy.flaw() is none
+    and policy.word_count() <= @level.allowance
+    and every loss: Loss { policy.decide(loss) == @intends(loss) }
+}
+
 pub fn Game.new(take level: Level, seed: Int) -> Game {
+  claim identical(result.level, old level) and not result.is_won
+
   var rng = random.new(seed)
   losses = evidence.past_losses(level, edit rng)
   cases = losses.map(loss => Case { loss, mark: level.intention.decide(loss) })
@@ -58,10 +75,7 @@ pub fn Game.objection(self, policy: Policy) -> Objection? {
 // Sends the fleet out for a season under this policy, and puts any claims on the desk.
 pub fn Game.sail(edit self, policy: Policy) -> Outcome {
   // A readable wording inside the allowance wins just when it decides every loss as the firm does.
-  claim (result is :won)
-    == (policy.flaw() is none
-      and policy.word_count() <= @level.allowance
-      and every loss: Loss { policy.decide(loss) == @level.intention.decide(loss) })
+  claim (result is :won) == @is_won_by(policy)
   claim @is_won == (old @is_won or result is :won)
 
   // Nobody sails over the allowance, and being held back costs nothing.

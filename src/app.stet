@@ -1,8 +1,10 @@
 // The state of the whole program: a desk for each level, and which screen is showing.
 import random { Rng }
+import extra/tui
 import ./campaign
 import ./desk { Desk }
 import ./game { Game }
+import ./level { Level }
 import ./market
 import ./voyage { Voyage }
 
@@ -10,24 +12,58 @@ pub type Screen = menu | desk | rules | at_sea(Voyage) | victory
 
 pub type App {
   // The campaign comes first, and then the commissions. Winning the last one adds another.
-  pub desks: List<Desk>,
+  pub readonly desks: List<Desk>,
   // The desk that's open, or selected in the menu.
-  pub current: Size = 0,
+  pub readonly current: Size = 0,
   pub readonly screen: Screen = :menu,
   rng: Rng,
+}
+  claim @current < @desks.size
+  // There's always another level to play.
+  claim not @desks[@desks.size - 1].game.is_won
+  // The screen that shows the firm's wording is only for a level that's won.
+  claim if @screen is :victory { @desks[@current].game.is_won }
+  claim every method { @carries_on(old self) }
+
+// Every level keeps its place, its intention, its marks and its win.
+pub spec fn App.carries_on(self, earlier: App) -> Bool {
+  earlier.desks.size <= @desks.size
+    and every at, desk in earlier.desks { @desks[at].game.carries_on(desk.game) }
 }
 
 pub fn App.new(seed: Int) -> App {
   var rng = random.new(seed)
-  desks = campaign.levels.map(level => Desk(Game(level, rng.below(Int.max_value()))))
-  var app = App { desks, rng }
-  app.add_commission()
-  app
+  var desks = campaign.levels().map(level => open_desk(level, edit rng))
+  add_commission(edit desks, edit rng)
+  App { desks, rng }
 }
 
-fn App.add_commission(edit self) {
-  level = market.commission(@desks.size - campaign.levels.size + 1, edit @rng)
-  @desks.push(Desk(Game(level, @rng.below(Int.max_value()))))
+fn open_desk(take level: Level, edit rng: Rng) -> Desk {
+  Desk(Game(level, rng.below(Int.max_value())))
+}
+
+fn add_commission(edit desks: List<Desk>, edit rng: Rng) {
+  level = market.commission(desks.size - campaign.levels().size + 1, edit rng)
+  desks.push(open_desk(level, edit rng))
+}
+
+pub fn App.desk(self) -> read Desk { @desks[@current] }
+
+// The screens work on a desk only through these, since code that could edit one could replace it.
+pub fn App.edit_wording(edit self, event: tui.Event) -> Bool {
+  @desks[@current].edit_wording(event)
+}
+
+pub fn App.complete_word(edit self) { @desks[@current].complete_word() }
+pub fn App.take_hint(edit self) { @desks[@current].take_hint() }
+pub fn App.select_case(edit self, at: Size) { @desks[@current].selected = at }
+pub fn App.toggle_chart(edit self) { @desks[@current].shows_chart = not @desk().shows_chart }
+
+// Only the menu can move the selection, since every other screen is about the level that's open.
+pub fn App.select_level(edit self, at: Size) {
+  require at < @desks.size
+
+  if @screen is :menu { @current = at }
 }
 
 pub fn App.open_menu(edit self) { @screen = :menu }
@@ -39,12 +75,16 @@ pub fn App.open_level(edit self) {
 }
 
 pub fn App.sail(edit self) {
+  // Enter wins just when the wording on the open desk is one that wins.
+  claim @current == old @current
+  claim @desk().game.is_won == (old self).desk().game.is_won_by((old self).desk().policy)
+
   match @desks[@current].sail() {
     :held_back(_) => {}
     :claims(claims) => @screen = :at_sea(Voyage.with_claims(claims))
     :won => {
       @screen = :at_sea(Voyage.without_disputes(@desks[@current].policy, edit @rng))
-      if @current == @desks.size - 1 { @add_commission() }
+      if @current == @desks.size - 1 { add_commission(edit @desks, edit @rng) }
     }
   }
 }
@@ -61,6 +101,8 @@ pub fn App.hurry_voyage(edit self) {
 
 // Opens the next level that hasn't been won.
 pub fn App.move_on(edit self) {
+  claim @current >= old @current and not @desk().game.is_won and @screen is :desk
+
   while @desks[@current].game.is_won { @current += 1 }
-  @open_level()
+  @screen = :desk
 }

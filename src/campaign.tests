@@ -5,7 +5,7 @@ fn decide_alike(a: Policy, b: Policy) -> Bool {
 }
 
 test "each allowance is tight: no word of the intention can be struck out" {
-  for level in levels {
+  for level in levels() {
     expect level.intention.word_count() == level.allowance
     for struck in 0..level.allowance {
       kept = List.filled_by(level.allowance, at => Size(at)).filter(at => at != struck)
@@ -15,7 +15,7 @@ test "each allowance is tight: no word of the intention can be struck out" {
 }
 
 test "each first impression is a fair wording, and is wrong" {
-  for level in levels {
+  for level in levels() {
     expect level.first_impression.flaw() is none
     expect level.first_impression.word_count() <= level.allowance
     expect not decide_alike(level.first_impression, level.intention)
@@ -23,6 +23,6 @@ test "each first impression is a fair wording, and is wrong" {
 }
 
 test "the levels never get shorter, and each brief fits a line" {
-  expect levels.map(level => level.allowance).is_sorted()
-  for level in levels { expect level.brief.char_count() <= 78 }
+  expect levels().map(level => level.allowance).is_sorted()
+  for level in levels() { expect level.brief.char_count() <= 78 }
 }

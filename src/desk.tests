@@ -2,7 +2,7 @@ import ./campaign { levels }
 
 // This level's intention is "food silk".
 fn desk_with(wording: Str) -> Desk {
-  var desk = Desk(Game(levels[0], 1))
+  var desk = Desk(Game(levels()[0], 1))
   for char in wording.chars { expect desk.edit_wording(:key(:char(char), :plain)) }
   desk
 }

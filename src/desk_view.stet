@@ -1,6 +1,7 @@
 // The main screen: the policy above, the losses and the word list below, and one loss in full.
 import extra/term_ui as ui
 import extra/tui { Run, Style, StyledRange }
+import ./app { App }
 import ./chart
 import ./desk { Desk }
 import ./game { Case, Game, Objection }
@@ -12,12 +13,14 @@ import ./prose
 
 const max_wording_rows = 3
 
-pub fn show(edit desk: Desk) {
-  ui.intercept_keys(event => not is_command(event) and desk.edit_wording(event))
-  if ui.is_pressed(:char('!')) { desk.take_hint() }
-  if ui.is_pressed(:char('=')) { desk.shows_chart = not desk.shows_chart }
-  if ui.is_pressed(:tab) { desk.complete_word() }
+pub fn show(edit app: App) {
+  ui.intercept_keys(event => not is_command(event) and app.edit_wording(event))
+  if ui.is_pressed(:char('!')) { app.take_hint() }
+  if ui.is_pressed(:char('=')) { app.toggle_chart() }
+  if ui.is_pressed(:tab) { app.complete_word() }
 
+  desk = app.desk()
+  var selected = desk.selected
   ink.title_bar(desk.game.title(), "Season {desk.game.seasons + 1}")
   ui.column(padding: (1, 0), () => {
     if desk.game.hints > 0 {
@@ -27,9 +30,11 @@ pub fn show(edit desk: Desk) {
     }
 
     wording(desk)
-    if desk.shows_chart { losses_on_chart(desk) } else { losses_in_list(edit desk) }
+    if desk.shows_chart { losses_on_chart(desk) } else { losses_in_list(desk, edit selected) }
     footer(desk)
   })
+
+  app.select_case(selected)
 }
 
 // The editor would take these keys too, as text or to go through its history.
@@ -103,19 +108,19 @@ fn losses_on_chart(desk: Desk) {
   ui.label("Losses on your desk: p the firm pays, r it refuses. A red capital is wrong.")
 }
 
-fn losses_in_list(edit desk: Desk) {
+fn losses_in_list(desk: Desk, edit selected: Size) {
   ui.row(gap: 1, () => {
-    ui.column(width: :fill, () => case_list(edit desk))
+    ui.column(width: :fill, () => case_list(desk, edit selected))
     glossary.show()
   })
 
   if desk.selected_case() is some(case) { case_in_full(case, desk.policy) }
 }
 
-fn case_list(edit desk: Desk) {
+fn case_list(desk: Desk, edit selected: Size) {
   cases = desk.sorted_cases()
   ink.rule([run("  " + columns_text("CARGO", "CAUSE", "PACKED", "FIRM") + "YOUR POLICY", faint)])
-  desk.selected = ui.list("losses", cases.size, desk.selected, takes_focus: false, at => {
+  selected = ui.list("losses", cases.size, selected, takes_focus: false, at => {
     case_row(cases[at], desk.policy)
   })
 

@@ -4,7 +4,7 @@ import ./words { Word }
 
 test "the opening stack has four of each verdict, and bears out the first impression" (seed: Int) {
   var rng = random.new(seed)
-  for level in levels {
+  for level in levels() {
     stack = past_losses(level, edit rng)
     expect stack.size == 8 and Set.of(stack).size == 8
     expect stack.count(loss => level.intention.decide(loss) is :pay) == 4

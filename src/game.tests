@@ -17,7 +17,7 @@ fn game_of(intention: Str, first_impression: Str, allowance: Size, seed: Int = 1
 }
 
 test "in every level the first impression brings claims, and the intention wins" (seed: Int) {
-  for level in levels {
+  for level in levels() {
     var game = Game(level, seed)
     expect game.sail(level.first_impression) is :claims(claims) and claims.size == 3
     expect game.sail(level.first_impression) == :held_back(:unmended)

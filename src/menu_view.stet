@@ -15,11 +15,12 @@ pub fn show(edit app: App) {
   ui.column(gap: 1, padding: (1, 0), () => {
     ui.label("")
     ui.text(welcome)
-    app.current = ui.list("levels", app.desks.size, app.current, at => {
+    selected = ui.list("levels", app.desks.size, app.current, at => {
       level_row(at + 1, app.desks[at].game)
     })
 
-    ui.label(app.desks[app.current].game.brief(), style: aside)
+    app.select_level(selected)
+    ui.label(app.desk().game.brief(), style: aside)
     ink.key_line([("↑↓", "choose"), ("Enter", "open"), ("q", "quit")])
   })
 

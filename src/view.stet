@@ -19,6 +19,9 @@ const min_columns = 80
 const min_rows = 24
 
 pub fn show(edit app: App) {
+  // No screen or key replaces a level, or takes back a mark or a win.
+  claim app.carries_on(old app)
+
   ui.with_size((columns, rows) => {
     show_screen(edit app)
     if columns < min_columns or rows < min_rows {
@@ -31,7 +34,7 @@ fn show_screen(edit app: App) {
   match app.screen {
     :menu => menu_view.show(edit app)
     :desk => {
-      desk_view.show(edit app.desks[app.current])
+      desk_view.show(edit app)
       if ui.is_pressed(:enter) { app.sail() }
       if ui.is_pressed(:char('?')) { app.open_rules() }
       if ui.is_pressed(:escape) { app.open_menu() }
@@ -43,12 +46,12 @@ fn show_screen(edit app: App) {
       }
     }
     :at_sea(voyage) => {
-      voyage_view.show(voyage, app.desks[app.current])
+      voyage_view.show(voyage, app.desk())
       if not voyage.is_over() and ui.every("voyage", voyage_step_time) { app.advance_voyage() }
       if ui.is_pressed(:enter) or ui.is_pressed(:escape) { app.hurry_voyage() }
     }
     :victory => {
-      victory_view.show(app.desks[app.current])
+      victory_view.show(app.desk())
       if ui.is_pressed(:enter) { app.move_on() }
       if ui.is_pressed(:escape) { app.open_menu() }
     }

@@ -89,14 +89,23 @@ test "the firm's wording is shown after a win, and Enter goes on to the next lev
   var player = Player()
   won = player.press("\rsilk food{season}")
   expect won.contains("silk food") and won.contains("food silk")
-  expect player.press("\r").contains(levels[1].brief)
+  expect player.press("\r").contains(levels()[1].brief)
   expect player.press(escape).contains("won in 1 season")
+}
+
+test "a level that's won stays won, and is skipped on the way to the next" {
+  var player = Player()
+  _ = player.press("{down}\rcloth water mould{season}")
+  expect player.press(escape).contains("1 level won")
+  expect player.press("\r").contains("The firm's own wording")
+  _ = player.press(escape)
+  expect player.press("\x1b[A\rfood silk{season}\r").contains(levels()[2].brief)
 }
 
 test "leaving a level keeps the work on its desk" {
   var player = Player()
   _ = player.press("{down}\rcloth wat{escape}")
-  expect player.press("{down}\r").contains(levels[2].brief)
+  expect player.press("{down}\r").contains(levels()[2].brief)
   _ = player.press(escape)
   expect player.press("\x1b[A\rer").contains("Pay for cloth lost to water.")
 }
@@ -112,7 +121,7 @@ test "q is a letter at the desk, and quits from the list of levels" {
 test "every level can be won from the keyboard" {
   var player = Player()
   _ = player.press("\r")
-  for level in levels {
+  for level in levels() {
     expect player.press("{level.intention.text}{season}").contains("The firm's own wording")
     _ = player.press("\r")
   }
@@ -123,7 +132,7 @@ test "every level can be won from the keyboard" {
 
 test "hints lead all the way to a win, and a commission is followed by another" {
   var player = Player()
-  hinted = player.press("{down.repeat(levels.size)}\r{"!".repeat(9)}")
+  hinted = player.press("{down.repeat(levels().size)}\r{"!".repeat(9)}")
   wording = hinted.lines()[1].trim_prefix(" Hint: ")
   expect player.press("{wording}{season}").contains("Watertight")
   expect player.press("\r").contains("Commission No. 2")
@@ -184,7 +193,7 @@ test "a win shows the chart of all that's paid" {
 
 test "nothing on the desk is cut off at 80 by 24, in any level" {
   var player = Player()
-  for _ in levels {
+  for _ in levels() {
     expect not player.press("\r").contains("…") and not player.press("!").contains("…")
     expect not player.press("=").contains("…")
     _ = player.press(escape)

@@ -23,6 +23,10 @@ pub type App {
   claim not @desks[@desks.size - 1].game.is_won
   // The screen that shows the firm's wording is only for a level that's won.
   claim if @screen is :victory { @desks[@current].game.is_won }
+  // What the firm is said to think of a loss at sea is what it intends.
+  claim if @screen is :at_sea(voyage) {
+    every case in voyage.incidents { case.mark == @desks[@current].game.intends(case.loss) }
+  }
   claim every method { @carries_on(old self) }
 
 // Every level keeps its place, its intention, its marks and its win.
@@ -79,11 +83,21 @@ pub fn App.sail(edit self) {
   claim @current == old @current
   claim @desk().game.is_won == (old self).desk().game.is_won_by((old self).desk().policy)
 
+  // Unless there's an objection, the fleet sails, and brings either a win or some claims to show.
+  claim if (old self).desk().game.objection((old self).desk().policy) is none {
+    @screen is :at_sea(voyage)
+      and (@desk().game.is_won or voyage.incidents.size > 0)
+      and every case in voyage.incidents {
+        case.is_settled_by(@desk().policy) == @desk().game.is_won
+      }
+  }
+
   match @desks[@current].sail() {
     :held_back(_) => {}
     :claims(claims) => @screen = :at_sea(Voyage.with_claims(claims))
     :won => {
-      @screen = :at_sea(Voyage.without_disputes(@desks[@current].policy, edit @rng))
+      intention = @desks[@current].game.revealed_intention() else panic("the level was just won")
+      @screen = :at_sea(Voyage.without_disputes(intention, edit @rng))
       if @current == @desks.size - 1 { add_commission(edit @desks, edit @rng) }
     }
   }

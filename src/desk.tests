@@ -39,9 +39,7 @@ test "an objection lasts until the wording changes" {
 
 test "after a season, one of its claims is selected" {
   var desk = desk_with("food")
-  expect desk.sail() is :claims(claims)
-    and desk.selected_case() is some(case)
-    and claims.has(case.loss)
+  expect desk.sail() is :claims(claims) and desk.selected_case() is some(case) and claims.has(case)
 }
 
 test "a wording that has won can't be changed" {

@@ -12,7 +12,7 @@ pub data Case { loss: Loss, mark: Verdict }
 // Why the fleet can't sail under a wording.
 pub type Objection = flawed(Flaw) | too_long | unmended
 
-pub type Outcome = held_back(Objection) | claims(List<Loss>) | won
+pub type Outcome = held_back(Objection) | claims(List<Case>) | won
 
 // One word of the intention, as far as the hints have shown it.
 pub type Glimpse = shown(Word) | blank(Kind)
@@ -50,8 +50,12 @@ pub fn Game.new(take level: Level, seed: Int) -> Game {
 
   var rng = random.new(seed)
   losses = evidence.past_losses(level, edit rng)
-  cases = losses.map(loss => Case { loss, mark: level.intention.decide(loss) })
+  cases = marked(losses, level.intention)
   Game { level, rng, cases }
+}
+
+pub fn marked(losses: [Loss], intention: Policy) -> List<Case> {
+  losses.map(loss => Case { loss, mark: intention.decide(loss) })
 }
 
 pub fn Game.title(self) -> Str { @level.title }
@@ -91,34 +95,28 @@ pub fn Game.sail(edit self, policy: Policy) -> Outcome {
 
   // A season that isn't won brings claims that are new, and that the wording gets wrong.
   claim if result is :claims(claims) {
-    claims.size > 0 and every loss in claims {
-      policy.decide(loss) != @level.intention.decide(loss)
-        and every case in old @cases { case.loss != loss }
+    claims.size > 0 and every new in claims {
+      new.mark == @intends(new.loss)
+        and policy.decide(new.loss) != new.mark
+        and every case in old @cases { case.loss != new.loss }
     }
   }
 
-  // The claims join the desk, and nothing ever leaves it.
-  claim every case in old @cases { @cases.has(case) }
-  claim if result is :claims(claims) {
-    every loss in claims {
-      any case in @cases { case.loss == loss }
-    }
-  }
+  // The claims join the desk, and nothing else does. Nothing ever leaves it.
+  claim @cases == if result is :claims(claims) { old @cases + claims } else { old @cases }
 
   if @objection(policy) is some(objection) { return :held_back(objection) }
 
   @seasons += 1
   known = @cases.map(case => case.loss)
-  claims = evidence.new_claims(policy, @level.intention, known, edit @rng)
-  if claims.is_empty() {
+  losses = evidence.new_claims(policy, @level.intention, known, edit @rng)
+  if losses.is_empty() {
     @is_won = true
     return :won
   }
 
-  for loss in claims {
-    @cases.push(Case { loss, mark: @level.intention.decide(loss) })
-  }
-
+  claims = marked(losses, @level.intention)
+  @cases += claims
   :claims(claims)
 }
 

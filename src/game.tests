@@ -41,7 +41,8 @@ test "any wording with the same decisions wins" {
 
 test "a wording that's wrong about one loss in 360 is caught" {
   var game = game_of("food except tea rats tins", "food", 5)
-  expect game.sail(Policy("food")) == :claims([Loss { cargo: :tea, cause: :rats, packing: :tins }])
+  loss = Loss { cargo: :tea, cause: :rats, packing: :tins }
+  expect game.sail(Policy("food")) == :claims([Case { loss, mark: :refuse }])
   expect game.cases.last()?.mark == :refuse
 }
 
@@ -60,7 +61,8 @@ test "patching case by case meets only new claims, and wins in the end" (seed: I
   var game = game_of("tea fire also silk rats except loose", "tea fire", 999, seed)
   var wording = "tea fire", seen = Set.of(game.cases.map(case => case.loss))
   while game.sail(Policy(wording)) is :claims(claims) {
-    for loss in claims {
+    for case in claims {
+      loss = case.loss
       expect not seen.has(loss)
       seen.add(loss)
       joiner = if Policy(wording).decide(loss) is :pay { "except" } else { "also" }

@@ -1,7 +1,7 @@
 // Puts policies, losses and results into English.
 import ./game { Game }
 import ./loss { Cargo, Cause, Loss, Packing }
-import ./policy { Phrase, Policy }
+import ./policy { Phrase, Policy, Verdict }
 import ./words { Kind, Term }
 
 // Spells out what a wording means, so that its grammar is never part of the puzzle.
@@ -64,6 +64,13 @@ pub fn ruling(policy: Policy, loss: Loss) -> Text {
 
   verb = if policy.decide(loss) is :pay { "pays" } else { "refuses" }
   "Your policy {verb}, by “{policy.quote(positions)}”."
+}
+
+// Says what the firm, whose mark this is, thinks of the policy's decision.
+pub table remark(decision: Verdict, mark: Verdict) -> Str {
+  :pay    | :refuse => "The firm would have refused. The partners wince, and pay up."
+  :refuse | :pay    => "The firm would have paid. A good customer goes elsewhere."
+  _       | _       => "The firm agrees."
 }
 
 pub fn effort(game: Game) -> Text {

@@ -45,9 +45,10 @@ pub fn draw(edit frame: Frame, voyage: Voyage) {
   crossing = frame.columns - ship_width - port_width
   draw_sea(edit frame, voyage.step)
   draw_picture(edit frame, frame.columns - port_width, port, plain)
-  for number, loss in voyage.incidents_so_far() {
+  for number, case in voyage.incidents_so_far() {
+    cause = case.loss.cause
     column = ship_column(incident_step(number), crossing) + ship_width - 3
-    draw_picture(edit frame, column, picture(loss.cause), Style { color: color(loss.cause) })
+    draw_picture(edit frame, column, picture(cause), Style { color: color(cause) })
   }
 
   draw_picture(edit frame, ship_column(voyage.step, crossing), ship, Style {

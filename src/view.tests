@@ -1,4 +1,8 @@
 import ./campaign { levels }
+import ./game { Case }
+import ./loss { Cargo, Loss }
+import ./policy { Verdict }
+import ./voyage { Voyage }
 import ./words { vocabulary }
 
 const down = "\x1b[B"
@@ -153,6 +157,32 @@ test "a winning voyage has losses that the firm agrees with" {
   home = screen_after("food silk\r\r")
   expect home.count("✓ The firm agrees.") == 3 and home.count("Your policy pays") == 2
   expect home.contains("nobody has found a thing to argue about")
+}
+
+test "a wording that pays too much is told that the firm would have refused" {
+  var player = Player()
+  home = player.press("{down}{down}\rall except neglect\r\r")
+  expect home.count("Your policy pays, by “all”.") == 3
+  expect home.count("✗ The firm would have refused.") == 3
+}
+
+test "the firm's remark at sea follows its mark, whether or not the level is won" {
+  var player = Player(), session = ui.Session.new((80, 24))
+  _ = player.press(each("\rfood", "\rfood silk\r"))
+  (cargo, mark, remark) = each(
+    (Cargo.tea, Verdict.pay, "✓ The firm agrees."),
+    (:tea, :refuse, "✗ The firm would have refused."),
+    (:wool, :pay, "✗ The firm would have paid."),
+    (:wool, :refuse, "✓ The firm agrees."),
+  )
+  var voyage =
+    Voyage.with_claims([Case { loss: Loss { cargo, cause: :fire, packing: :tins }, mark }])
+  voyage.finish()
+  frame = session.render((edit provider) => with ui.View = edit provider {
+    voyage_view.show(voyage, player.app.desk())
+  })
+
+  expect frame.text().contains(remark)
 }
 
 test "keys at sea don't reach the wording" {

@@ -2,8 +2,9 @@
 import extra/term_ui as ui
 import extra/tui { Style }
 import ./desk { Desk }
+import ./game { Case }
 import ./ink { aside, bad, good, plain }
-import ./loss { Loss }
+import ./policy { Policy }
 import ./prose
 import ./seascape
 import ./voyage { Voyage }
@@ -13,7 +14,7 @@ pub fn show(voyage: Voyage, desk: Desk) {
   ui.column(padding: (1, 0), () => {
     ui.canvas(height: :fixed(seascape.height), (edit frame) => seascape.draw(edit frame, voyage))
     ui.column(height: :fill, gap: 1, padding: (0, 1), () => {
-      for loss in voyage.incidents_so_far() { log_entry(loss, desk) }
+      for case in voyage.incidents_so_far() { log_entry(case, desk.policy) }
     })
 
     if voyage.is_over() {
@@ -27,19 +28,12 @@ pub fn show(voyage: Voyage, desk: Desk) {
   })
 }
 
-fn log_entry(loss: Loss, desk: Desk) {
+fn log_entry(case: Case, policy: Policy) {
+  (tick, style) = if case.is_settled_by(policy) { ("✓", good) } else { ("✗", bad) }
   ui.column(() => {
-    ui.label(prose.story(loss), style: aside)
-    ui.label("  {prose.ruling(desk.policy, loss)}")
-    if desk.game.is_won { return ui.label("  ✓ The firm agrees.", style: good) }
-
-    // Every claim of a season that isn't won is one that the firm would decide the other way.
-    remark = match desk.policy.decide(loss) {
-      :pay => "The firm would have refused. The partners wince, and pay up."
-      :refuse => "The firm would have paid. A good customer goes elsewhere."
-    }
-
-    ui.label("  ✗ {remark}", style: bad)
+    ui.label(prose.story(case.loss), style: aside)
+    ui.label("  {prose.ruling(policy, case.loss)}")
+    ui.label("  {tick} {prose.remark(policy.decide(case.loss), case.mark)}", style: style)
   })
 }
 

@@ -6,19 +6,19 @@ fn decide_alike(a: Policy, b: Policy) -> Bool {
 
 test "each allowance is tight: no word of the intention can be struck out" {
   for level in levels() {
-    expect level.intention.word_count() == level.allowance
+    expect level.intention().word_count() == level.allowance
     for struck in 0..level.allowance {
       kept = List.filled_by(level.allowance, at => Size(at)).filter(at => at != struck)
-      expect not decide_alike(Policy(level.intention.quote(kept)), level.intention)
+      expect not decide_alike(Policy(level.intention().quote(kept)), level.intention())
     }
   }
 }
 
 test "each first impression is a fair wording, and is wrong" {
   for level in levels() {
-    expect level.first_impression.flaw() is none
-    expect level.first_impression.word_count() <= level.allowance
-    expect not decide_alike(level.first_impression, level.intention)
+    expect level.first_impression().flaw() is none
+    expect level.first_impression().word_count() <= level.allowance
+    expect not decide_alike(level.first_impression(), level.intention())
   }
 }
 

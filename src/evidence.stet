@@ -12,9 +12,9 @@ pub const max_claims_per_season = 3
 // Returns losses on which the intention and the first impression agree. Those to be paid are as
 // varied as they can be, and those to be refused lie close to them, where they say the most.
 pub fn past_losses(level: Level, edit rng: Rng) -> List<Loss> {
-  intention = level.intention
+  intention = level.intention()
   agreed =
-    all_losses().filter(loss => intention.decide(loss) == level.first_impression.decide(loss))
+    all_losses().filter(loss => intention.decide(loss) == level.first_impression().decide(loss))
   paid = choose(
     agreed.filter(loss => intention.decide(loss) is :pay),
     past_losses_per_verdict,

@@ -7,8 +7,10 @@ test "the opening stack has four of each verdict, and bears out the first impres
   for level in levels() {
     stack = past_losses(level, edit rng)
     expect stack.size == 8 and Set.of(stack).size == 8
-    expect stack.count(loss => level.intention.decide(loss) is :pay) == 4
-    expect stack.all(loss => level.first_impression.decide(loss) == level.intention.decide(loss))
+    expect stack.count(loss => level.intention().decide(loss) is :pay) == 4
+    expect stack.all(
+      loss => level.first_impression().decide(loss) == level.intention().decide(loss)
+    )
   }
 }
 

@@ -28,7 +28,7 @@ pub type Game {
 }
   // The firm never changes its mind, and every mark on the desk is what it intends.
   claim every method { @carries_on(old self) }
-  claim every case in @cases { case.mark == @level.intention.decide(case.loss) }
+  claim every case in @cases { case.mark == @level.intention().decide(case.loss) }
 
 // It's the same level, and no mark or win has been taken back.
 pub spec fn Game.carries_on(self, earlier: Game) -> Bool {
@@ -37,7 +37,7 @@ pub spec fn Game.carries_on(self, earlier: Game) -> Bool {
     and (@is_won or not earlier.is_won)
 }
 
-pub spec fn Game.intends(self, loss: Loss) -> Verdict { @level.intention.decide(loss) }
+pub spec fn Game.intends(self, loss: Loss) -> Verdict { @level.intention().decide(loss) }
 
 pub spec fn Game.is_won_by(self, policy: Policy) -> Bool {
   policy.flaw() is none
@@ -46,11 +46,12 @@ pub spec fn Game.is_won_by(self, policy: Policy) -> Bool {
 }
 
 pub fn Game.new(take level: Level, seed: Int) -> Game {
-  claim identical(result.level, old level) and not result.is_won
+  claim identical(result.level, old level)
+  claim result.cases.size <= 8 and result.seasons == 0 and result.hints == 0 and not result.is_won
 
   var rng = random.new(seed)
   losses = evidence.past_losses(level, edit rng)
-  cases = marked(losses, level.intention)
+  cases = marked(losses, level.intention())
   Game { level, rng, cases }
 }
 
@@ -64,7 +65,9 @@ pub fn Game.advice(self) -> Str { @level.advice }
 pub fn Game.allowance(self) -> Size { @level.allowance }
 
 pub fn Game.revealed_intention(self) -> Policy? {
-  if @is_won { @level.intention } else { none }
+  claim if @is_won { result == @level.intention() } else { result is none }
+
+  if @is_won { @level.intention() } else { none }
 }
 
 pub fn Case.is_settled_by(self, policy: Policy) -> Bool { policy.decide(@loss) == @mark }
@@ -105,17 +108,30 @@ pub fn Game.sail(edit self, policy: Policy) -> Outcome {
   // The claims join the desk, and nothing else does. Nothing ever leaves it.
   claim @cases == if result is :claims(claims) { old @cases + claims } else { old @cases }
 
+  // It tells her no more than that: a few marks, or an objection that doesn't use the intention.
+  claim if result is :claims(claims) { claims.size <= 3 }
+  claim if result is :held_back(objection) { objection == @objection(policy) }
+  claim if result is not :held_back(_) {
+    identical(self, Game {
+      ..old self,
+      rng: @rng,
+      cases: @cases,
+      seasons: old @seasons + 1,
+      is_won: @is_won,
+    })
+  }
+
   if @objection(policy) is some(objection) { return :held_back(objection) }
 
   @seasons += 1
   known = @cases.map(case => case.loss)
-  losses = evidence.new_claims(policy, @level.intention, known, edit @rng)
+  losses = evidence.new_claims(policy, @level.intention(), known, edit @rng)
   if losses.is_empty() {
     @is_won = true
     return :won
   }
 
-  claims = marked(losses, @level.intention)
+  claims = marked(losses, @level.intention())
   @cases += claims
   :claims(claims)
 }
@@ -124,24 +140,47 @@ pub fn Game.sail(edit self, policy: Policy) -> Outcome {
 pub fn can_still_be_won(take game: Game) -> Bool {
   claim result
 
-  intention = copy game.level.intention
+  intention = copy game.level.intention()
   game.sail(intention) is :won
 }
 
 // The first hint shows the intention's outline, and each one after that fills in a blank.
-pub fn Game.has_more_hints(self) -> Bool {
-  @hints <= @level.intention.known_words().count(word => blank_kind(word) is not none)
+fn Game.has_more_hints(self) -> Bool {
+  @hints <= @level.intention().known_words().count(word => blank_kind(word) is not none)
 }
 
 pub fn Game.take_hint(edit self) {
+  claim identical(self, Game { ..old self, hints: @hints })
+  claim @hints - old @hints == Int(old @hints <= secrets_in(@level.intention().known_words()))
+
   if @has_more_hints() { @hints += 1 }
 }
 
 // Returns nothing before the first hint.
 pub fn Game.glimpses(self) -> List<Glimpse> {
+  // Nothing is given away that she hasn't asked for.
+  claim if @hints == 0 {
+    result.is_empty()
+  } else {
+    result.count(glimpse => glimpse is :shown(word) and is_secret(word)) < @hints
+  }
+
+  // A hint never lies, and the blanks are filled in from the left.
+  claim if @hints > 0 {
+    intended = @level.intention().known_words()
+    result.size == intended.size
+      and every at, glimpse in result { is_hint_of(intended, at, @hints, glimpse) }
+  }
+
   var glimpses = List<Glimpse>(), blanks = 0
   if @hints == 0 { return glimpses }
-  for word in @level.intention.known_words() {
+  known = @level.intention().known_words()
+  for at, word in known {
+    invariant glimpses.size == at and blanks == secrets_in(known[..at])
+    invariant glimpses.count(glimpse => glimpse is :shown(shown) and is_secret(shown))
+      == min(blanks, @hints - 1)
+    invariant every done, glimpse in glimpses { is_hint_of(known, done, @hints, glimpse) }
+
     if blank_kind(word) is some(kind) {
       blanks += 1
       glimpses.push(if blanks < @hints { :shown(word) } else { :blank(kind) })
@@ -151,6 +190,22 @@ pub fn Game.glimpses(self) -> List<Glimpse> {
   }
 
   glimpses
+}
+
+// What the hints show, for claims. The outline is every word that isn't secret.
+spec fn is_secret(word: Word) -> Bool {
+  word is :term(:cargo(_) | :cause(_) | :packing(_) | :group(_))
+}
+
+spec fn secrets_in(intended: [Word]) -> Int { intended.count(word => is_secret(word)) }
+
+spec fn is_hint_of(intended: [Word], at: Int, hints: Int, glimpse: Glimpse) -> Bool {
+  word = intended.get(at) else return false
+  if is_secret(word) and secrets_in(intended[..at + 1]) >= hints {
+    word is :term(term) and glimpse == :blank(term.kind())
+  } else {
+    glimpse == :shown(word)
+  }
 }
 
 // Returns none for a word that's part of the outline, which is a joiner or `all`.

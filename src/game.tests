@@ -4,14 +4,14 @@ import ./loss { all_losses }
 import ./words { Word }
 
 fn game_of(intention: Str, first_impression: Str, allowance: Size, seed: Int = 1) -> Game {
-  level = Level {
+  level = Level(
     title: "",
     brief: "",
     advice: "",
     intention: Policy(intention),
     first_impression: Policy(first_impression),
-    allowance,
-  }
+    allowance: allowance,
+  )
 
   Game(level, seed)
 }
@@ -19,11 +19,11 @@ fn game_of(intention: Str, first_impression: Str, allowance: Size, seed: Int = 1
 test "in every level the first impression brings claims, and the intention wins" (seed: Int) {
   for level in levels() {
     var game = Game(level, seed)
-    expect game.sail(level.first_impression) is :claims(claims) and claims.size == 3
-    expect game.sail(level.first_impression) == :held_back(:unmended)
+    expect game.sail(level.first_impression()) is :claims(claims) and claims.size == 3
+    expect game.sail(level.first_impression()) == :held_back(:unmended)
     expect game.revealed_intention() is none
-    expect game.sail(level.intention) is :won
-    expect game.revealed_intention() == level.intention
+    expect game.sail(level.intention()) is :won
+    expect game.revealed_intention() == level.intention()
     expect game.seasons == 2 and game.cases.size == 11
   }
 }

@@ -1,15 +1,31 @@
 // A level is a hidden intention, and a word allowance that it fits.
 import ./policy { Policy }
 
-pub data Level {
-  title: Text,
+// The two wordings are private so that main can list all that reads them.
+pub type Level {
+  pub readonly title: Text,
   // A line from the firm, which points toward the intention without giving it away.
-  brief: Text,
+  pub readonly brief: Text,
   // What the level teaches, shown while the policy is blank.
-  advice: Text,
-  intention: Policy,
-  // A simpler wording that the past losses also agree with, so that the voyages have something to
-  // find.
-  first_impression: Policy,
+  pub readonly advice: Text,
+  pub readonly allowance: Size,
+  intended: Policy,
+  simplified: Policy,
+} where intended.flaw() is none and intended.word_count() <= allowance
+
+pub fn Level.new(
+  take title: Text,
+  take brief: Text,
+  take advice: Text,
+  take intention: Policy,
+  take first_impression: Policy,
   allowance: Size,
-} where intention.flaw() is none and intention.word_count() <= allowance
+) -> Level {
+  Level { title, brief, advice, allowance, intended: intention, simplified: first_impression }
+}
+
+pub fn Level.intention(self) -> read Policy { @intended }
+
+// A simpler wording that the past losses also agree with, so that the voyages have something to
+// find.
+pub fn Level.first_impression(self) -> read Policy { @simplified }

@@ -7,7 +7,20 @@ import screen_io { ScreenIo }
 import terminal
 import extra/term_ui as ui
 import ./app { App }
+import ./game { Game }
+import ./level { Level }
 import ./view
+
+// These are the only ways from an intention to the screen. Each has claims about what it lets out.
+claim never uses Level.intention except [
+  Game.new,
+  Game.sail,
+  Game.take_hint,
+  Game.glimpses,
+  Game.revealed_intention,
+]
+
+claim never uses Level.first_impression except [Game.new]
 
 // A game of wording a cargo insurance policy in very few words.
 data Options is cli.Cli {}

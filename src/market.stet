@@ -24,15 +24,15 @@ pub fn commission(number: Int, edit rng: Rng) -> Level {
     intention = Policy(phrases.join(" "))
     first_impression = Policy(phrases[..phrases.size - 2].join(" "))
     if is_worth_playing(intention, first_impression) {
-      return Level {
+      return Level(
         title: "Commission No. {number}",
         brief: "{pick(clients, edit rng)} wants cover. The partners have views.",
         advice: "This one was made up just now, so don't expect it to be sensible. Win it, and "
           + "there'll be another.",
-        intention,
-        first_impression,
+        intention: intention,
+        first_impression: first_impression,
         allowance: intention.word_count(),
-      }
+      )
     }
   }
 }

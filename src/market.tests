@@ -7,8 +7,8 @@ test "a commission has a full stack and a surprise, and can be won" (seed: Int) 
 
   var game = Game(level, seed)
   expect game.cases.size == 8 and game.cases.count(case => case.mark is :pay) == 4
-  expect game.sail(level.first_impression) is :claims(_)
-  expect game.sail(level.intention) is :won
+  expect game.sail(level.first_impression()) is :claims(_)
+  expect game.sail(level.intention()) is :won
 }
 
 expect has_spare_word(Policy("food tea except rats"))
@@ -17,6 +17,6 @@ expect not has_spare_word(Policy("food except rats unless tins"))
 
 test "commissions differ from one another" {
   var rng = random.new(1)
-  wordings = List.filled_by(20, number => commission(number, edit rng).intention.text)
+  wordings = List.filled_by(20, number => commission(number, edit rng).intention().text)
   expect Set.of(wordings).size == 20
 }

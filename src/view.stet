@@ -3,6 +3,7 @@ import extra/term_ui as ui
 import extra/tui { Style }
 import ./app { App }
 import ./desk_view
+import ./game { Game }
 import ./ink
 import ./menu_view
 import ./rules_view
@@ -21,6 +22,11 @@ const min_rows = 24
 pub fn show(edit app: App) {
   // No screen or key replaces a level, or takes back a mark or a win.
   claim app.carries_on(old app)
+
+  // Nor can a screen sound out the firm on the quiet, even with a copy of the game.
+  claim before Game.take_hint(_) { ui.is_pressed(key: :char('!')) returned true }
+  claim before Game.sail(_, _) { ui.is_pressed(key: :enter) returned true }
+  claim never uses Game.new except [App.sail]
 
   ui.with_size((columns, rows) => {
     show_screen(edit app)

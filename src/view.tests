@@ -126,7 +126,7 @@ test "every level can be won from the keyboard" {
   var player = Player()
   _ = player.press("\r")
   for level in levels() {
-    expect player.press("{level.intention.text}{season}").contains("The firm's own wording")
+    expect player.press("{level.intention().text}{season}").contains("The firm's own wording")
     _ = player.press("\r")
   }
 

@@ -1,7 +1,6 @@
 // The state of the whole program: a desk for each level, and which screen is showing.
 import random { Rng }
 import extra/tui
-import ./campaign
 import ./desk { Desk }
 import ./game { Game }
 import ./level { Level }
@@ -16,6 +15,7 @@ pub type App {
   // The desk that's open, or selected in the menu.
   pub readonly current: Size = 0,
   pub readonly screen: Screen = :menu,
+  campaign_size: Size,
   rng: Rng,
 }
   claim @current < @desks.size
@@ -35,19 +35,19 @@ pub spec fn App.carries_on(self, earlier: App) -> Bool {
     and every at, desk in earlier.desks { @desks[at].game.carries_on(desk.game) }
 }
 
-pub fn App.new(seed: Int) -> App {
+pub fn App.new(campaign: [Level], seed: Int) -> App {
   var rng = random.new(seed)
-  var desks = campaign.levels().map(level => open_desk(level, edit rng))
-  add_commission(edit desks, edit rng)
-  App { desks, rng }
+  var desks = campaign.map(level => open_desk(level, edit rng))
+  add_commission(edit desks, campaign.size, edit rng)
+  App { desks, campaign_size: campaign.size, rng }
 }
 
 fn open_desk(take level: Level, edit rng: Rng) -> Desk {
   Desk(Game(level, rng.below(Int.max_value())))
 }
 
-fn add_commission(edit desks: List<Desk>, edit rng: Rng) {
-  level = market.commission(desks.size - campaign.levels().size + 1, edit rng)
+fn add_commission(edit desks: List<Desk>, campaign_size: Size, edit rng: Rng) {
+  level = market.commission(desks.size - campaign_size + 1, edit rng)
   desks.push(open_desk(level, edit rng))
 }
 
@@ -98,7 +98,7 @@ pub fn App.sail(edit self) {
     :won => {
       intention = @desks[@current].game.revealed_intention() else panic("the level was just won")
       @screen = :at_sea(Voyage.without_disputes(intention, edit @rng))
-      if @current == @desks.size - 1 { add_commission(edit @desks, edit @rng) }
+      if @current == @desks.size - 1 { add_commission(edit @desks, @campaign_size, edit @rng) }
     }
   }
 }

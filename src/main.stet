@@ -7,6 +7,7 @@ import screen_io { ScreenIo }
 import terminal
 import extra/term_ui as ui
 import ./app { App }
+import ./campaign
 import ./game { Game }
 import ./level { Level }
 import ./view
@@ -43,7 +44,7 @@ fn run_on_screen(edit app: App) -> ui.Ending {
 
 fn main() -> u8 {
   _ = cli.read<Options>("small-print") catch e { return cli.report(e) }
-  var app = App(Random.below(Int.max_value()))
+  var app = App(campaign.levels(), Random.below(Int.max_value()))
   ending = run_on_screen(edit app) catch e {
     return io.report(1, "small-print: can't use the terminal: {e}")
   }

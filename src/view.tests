@@ -1,7 +1,8 @@
 import ./campaign { levels }
 import ./game { Case }
+import ./level { Level }
 import ./loss { Cargo, Loss }
-import ./policy { Verdict }
+import ./policy { Policy, Verdict }
 import ./voyage { Voyage }
 import ./words { vocabulary }
 
@@ -14,7 +15,7 @@ const escape = "\x1b"
 type Player { app: App, session: ui.Session }
 
 fn Player.new(size: (Int, Int) = (80, 24)) -> Player {
-  Player { app: App(1), session: ui.Session.new(size, options.theme) }
+  Player { app: App(levels(), 1), session: ui.Session.new(size, options.theme) }
 }
 
 fn Player.look(edit self) -> tui.Frame {
@@ -273,6 +274,64 @@ test "whatever she does, the policy is what's typed and no mark changes" (action
       expect desk.policy.text == desk.editor.text()
       expect desk.game.cases[..cases.size] == cases
     }
+  }
+}
+
+// Starts a game of one level. Two of these open with the same losses if their intentions and first
+// impressions disagree about the same ones.
+fn player_against(intention: Str, first_impression: Str) -> Player {
+  level = Level("Title", "Brief", "Advice", Policy(intention), Policy(first_impression), 5)
+  Player { app: App([level], 1), session: ui.Session.new((80, 24), options.theme) }
+}
+
+// The wording "food" happens to bring the same claims from both of these.
+fn twins() -> (Player, Player) {
+  (
+    player_against("food also silk unless crew", "food also silk crew"),
+    player_against("food also silk unless pirates", "food also silk pirates"),
+  )
+}
+
+// These differ in their length, their outline, and how much they pay.
+fn strangers() -> (Player, Player) {
+  (
+    player_against("food", "all except neglect unless tins"),
+    player_against("all except neglect unless tins", "food"),
+  )
+}
+
+fn Player.has_been_told_as_much(self, other: Player) -> Bool {
+  (game, other_game) = (@app.desks[0].game, other.app.desks[0].game)
+  game.cases == other_game.cases
+    and game.glimpses() == other_game.glimpses()
+    and game.hints == other_game.hints
+    and not game.is_won
+    and not other_game.is_won
+}
+
+test "two intentions look the same on every screen, until a hint tells them apart" {
+  var (first, second) = twins()
+  for keys in ["", "\r", "fo", "\t", down, "=", "?", "\r=", "\r", "\r", "\r", "!!!", "=", escape] {
+    _ = (first.press(keys), second.press(keys))
+    expect first.look().runs() == second.look().runs()
+  }
+
+  expect first.press("\r=").contains("8 of 11 right") and second.press("\r=").contains("8 of 11")
+  expect first.press("!").contains("unless crew") and second.press("!").contains("unless pirates")
+}
+
+test "whatever she does, only marks and hints tell two intentions apart" (
+  are_twins: Bool,
+  actions: List<Action>,
+) {
+  set_time_limit(120s)
+  var (first, second) = if are_twins { twins() } else { strangers() }
+  expect first.has_been_told_as_much(second)
+  for action in [Action.text(if are_twins { "\rfood " } else { "\r" })] + actions {
+    first.act(action)
+    second.act(action)
+    if not first.has_been_told_as_much(second) { return }
+    expect first.look().runs() == second.look().runs()
   }
 }
 

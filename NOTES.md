@@ -22,6 +22,8 @@
   don't matter, and commas, full stops and semicolons are only spaces.
 - An unknown word, or a joiner with no phrase on one side, is unreadable and keeps the fleet in
   port. While she types, an unknown word or an empty phrase has no effect on any decision.
+- Deciding words are never cut off at sea. If their sentence doesn't fit the line, they follow a
+  bare `yes:` or `no:`.
 - The allowance is exactly the length of the firm's wording, and no word of that can be struck out.
 - A level opens with four losses to pay and four to refuse. They also fit a simpler, wrong wording.
 - A season brings three claims, or all that there are if that's fewer. They show different mistakes

@@ -7,7 +7,6 @@ import ./desk { Desk }
 import ./game { Case, Game, Objection }
 import ./glossary
 import ./ink { aside, bad, faint, good, plain, run, strong }
-import ./loss { Loss }
 import ./policy { Policy }
 import ./prose
 
@@ -137,23 +136,8 @@ fn case_row(case: Case, policy: Policy) {
   facts = columns_text(loss.cargo.name, loss.cause.name, loss.packing.name, case.mark.name)
   ui.row(style: style, () => {
     ui.label("{tick} {facts}", width: :fixed(2 + facts.size))
-    ui.with_size(height: :fixed(1), (room, _) => ui.label(short_ruling(policy, loss, room)))
+    ui.with_size(height: :fixed(1), (room, _) => ui.label(prose.short_ruling(policy, loss, room)))
   })
-}
-
-// Later words overrule earlier ones, so where there's no room for them all, the first are left out.
-fn short_ruling(policy: Policy, loss: Loss, room: Size) -> Text {
-  answer = if policy.decide(loss) is :pay { "yes" } else { "no" }
-  positions = policy.deciding_words(loss)
-  if positions.is_empty() { return "{answer}: not covered" }
-
-  var count = min(positions.size, room)
-  loop {
-    gap = if count < positions.size { "…" } else { " " }
-    text = "{answer}:{gap}{policy.quote(positions.last_items(count))}"
-    if count <= 1 or text.char_count() <= room { return text }
-    count -= 1
-  }
 }
 
 // Has a mark for every case, including those that are scrolled out of sight.
@@ -170,10 +154,10 @@ fn tally(desk: Desk, cases: [Case]) -> List<Run> {
 
 fn case_in_full(case: Case, policy: Policy) {
   ui.label(prose.story(case.loss), style: aside)
-  ui.label(
-    prose.ruling(policy, case.loss),
-    style: if case.is_settled_by(policy) { good } else { bad },
-  )
+  style = if case.is_settled_by(policy) { good } else { bad }
+  ui.with_size(height: :fixed(1), (room, _) => {
+    ui.label(prose.ruling(policy, case.loss, room), style: style)
+  })
 }
 
 fn footer(desk: Desk) {

@@ -55,15 +55,32 @@ fn stowage(packing: Packing) -> Text {
   if packing is :loose { "stowed loose" } else { "in {packing.name}" }
 }
 
-// Says how the policy decides a loss, and by which words.
-pub fn ruling(policy: Policy, loss: Loss) -> Text {
+// Says how the policy decides a loss, and by which words. If there's no room for a sentence, the
+// words matter more.
+pub fn ruling(policy: Policy, loss: Loss, room: Size) -> Text {
   positions = policy.deciding_words(loss)
   if positions.is_empty() {
     return "Your policy refuses, since none of its words cover this."
   }
 
   verb = if policy.decide(loss) is :pay { "pays" } else { "refuses" }
-  "Your policy {verb}, by “{policy.quote(positions)}”."
+  sentence = "Your policy {verb}, by “{policy.quote(positions)}”."
+  if sentence.char_count() <= room { sentence } else { short_ruling(policy, loss, room) }
+}
+
+// Later words overrule earlier ones, so where there's no room for them all, the first are left out.
+pub fn short_ruling(policy: Policy, loss: Loss, room: Size) -> Text {
+  answer = if policy.decide(loss) is :pay { "yes" } else { "no" }
+  positions = policy.deciding_words(loss)
+  if positions.is_empty() { return "{answer}: not covered" }
+
+  var count = min(positions.size, room)
+  loop {
+    gap = if count < positions.size { "…" } else { " " }
+    text = "{answer}:{gap}{policy.quote(positions.last_items(count))}"
+    if count <= 1 or text.char_count() <= room { return text }
+    count -= 1
+  }
 }
 
 // Says what the firm, whose mark this is, thinks of the policy's decision.

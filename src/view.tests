@@ -1,5 +1,6 @@
 import ./campaign { levels }
 import ./game { Case }
+import ./helpers { wording_of }
 import ./level { Level }
 import ./loss { Cargo, Loss }
 import ./policy { Policy, Verdict }
@@ -167,8 +168,19 @@ test "a wording that pays too much is told that the firm would have refused" {
   expect home.count("✗ The firm would have refused.") == 3
 }
 
+// Returns the screen at the end of a voyage that brought just this case to the open desk.
+fn Player.voyage_with(self, case: Case) -> Text {
+  var voyage = Voyage.with_claims([case]), session = ui.Session.new((80, 24))
+  voyage.finish()
+  frame = session.render((edit provider) => with ui.View = edit provider {
+    voyage_view.show(voyage, @app.desk())
+  })
+
+  frame.text()
+}
+
 test "the firm's remark at sea follows its mark, whether or not the level is won" {
-  var player = Player(), session = ui.Session.new((80, 24))
+  var player = Player()
   _ = player.press(each("\rfood", "\rfood silk\r"))
   (cargo, mark, remark) = each(
     (Cargo.tea, Verdict.pay, "✓ The firm agrees."),
@@ -176,14 +188,47 @@ test "the firm's remark at sea follows its mark, whether or not the level is won
     (:wool, :pay, "✗ The firm would have paid."),
     (:wool, :refuse, "✓ The firm agrees."),
   )
-  var voyage =
-    Voyage.with_claims([Case { loss: Loss { cargo, cause: :fire, packing: :tins }, mark }])
-  voyage.finish()
-  frame = session.render((edit provider) => with ui.View = edit provider {
-    voyage_view.show(voyage, player.app.desk())
-  })
+  case = Case { loss: Loss { cargo, cause: :fire, packing: :tins }, mark }
+  expect player.voyage_with(case).contains(remark)
+}
 
-  expect frame.text().contains(remark)
+// Every word of these decides the loss. The second is as long as any that could sail.
+test "a long list of deciding words is shown whole at sea" {
+  wording = each("fragile neglect except water wooden unless luxury sealed", "fragile ".repeat(9))
+  var player = Player()
+  _ = player.press("\r{wording}")
+  case = Case { loss: Loss { cargo: :china, cause: :leak, packing: :kegs }, mark: :refuse }
+  expect player.voyage_with(case).contains("yes: {wording.trim()}")
+  expect levels().all(level => level.allowance <= 9)
+}
+
+type Wording = List<words.Word> where it.size <= 9
+
+fn tells_ruling(screen: Str, policy: Policy, loss: Loss) -> Bool {
+  reason = policy.quote(policy.deciding_words(loss))
+  if reason.is_empty() {
+    return screen.contains("Your policy refuses, since none of its words")
+  }
+
+  (verb, answer) = if policy.decide(loss) is :pay { ("pays", "yes") } else { ("refuses", "no") }
+  screen.lines().any(line => line.trim() == "Your policy {verb}, by “{reason}”.")
+    or screen.lines().any(line => line.trim() == "{answer}: {reason}")
+}
+
+test "the desk and the sea both show each verdict, with just its deciding words" (chosen: Wording) {
+  set_time_limit(120s)
+  var player = Player()
+  _ = player.press("\r")
+  player.act(:paste(wording_of(chosen)))
+  policy = Policy(wording_of(chosen))
+  for case in player.app.desk().sorted_cases() {
+    frame = player.look()
+    expect tells_ruling(frame.text(), policy, case.loss)
+    expect tells_ruling(player.voyage_with(case), policy, case.loss)
+    underlined = frame.runs()[3].filter(run => run.style.underline).map(run => run.text)
+    expect underlined.join(" ") == policy.quote(policy.deciding_words(case.loss))
+    _ = player.press(down)
+  }
 }
 
 test "keys at sea don't reach the wording" {

@@ -32,7 +32,10 @@ fn log_entry(case: Case, policy: Policy) {
   (tick, style) = if case.is_settled_by(policy) { ("✓", good) } else { ("✗", bad) }
   ui.column(() => {
     ui.label(prose.story(case.loss), style: aside)
-    ui.label("  {prose.ruling(policy, case.loss)}")
+    ui.with_size(height: :fixed(1), (columns, _) => {
+      ui.label("  {prose.ruling(policy, case.loss, max(columns - 2, 0))}")
+    })
+
     ui.label("  {tick} {prose.remark(policy.decide(case.loss), case.mark)}", style: style)
   })
 }

@@ -80,11 +80,13 @@ pub fn App.open_level(edit self) {
 
 pub fn App.sail(edit self) {
   // Enter wins just when the wording on the open desk is one that wins.
-  claim @current == old @current
-  claim @desk().game.is_won == (old self).desk().game.is_won_by((old self).desk().policy)
+  claim @current == old @current and @desk().policy == (old self).desk().policy
+  claim @desk().game.is_won == (old self).desk().game.is_won_by(@desk().policy)
 
-  // Unless there's an objection, the fleet sails, and brings either a win or some claims to show.
-  claim if (old self).desk().game.objection((old self).desk().policy) is none {
+  // The fleet stays in port at an objection. Otherwise it brings either a win or claims to show.
+  claim if (old self).desk().game.objection(@desk().policy) is not none {
+    identical(@desk().game, (old self).desk().game) and @screen == old @screen
+  } else {
     @screen is :at_sea(voyage)
       and (@desk().game.is_won or voyage.incidents.size > 0)
       and every case in voyage.incidents {

@@ -30,10 +30,12 @@ pub type Game {
   claim every method { @carries_on(old self) }
   claim every case in @cases { case.mark == @level.intention().decide(case.loss) }
 
-// It's the same level, and no mark or win has been taken back.
+// It's the same level, and no mark, hint, season or win has been taken back.
 pub spec fn Game.carries_on(self, earlier: Game) -> Bool {
   identical(@level, earlier.level)
     and earlier.cases.is_prefix_of(@cases)
+    and @hints >= earlier.hints
+    and @seasons >= earlier.seasons
     and (@is_won or not earlier.is_won)
 }
 
@@ -73,6 +75,14 @@ pub fn Game.revealed_intention(self) -> Policy? {
 pub fn Case.is_settled_by(self, policy: Policy) -> Bool { policy.decide(@loss) == @mark }
 
 pub fn Game.objection(self, policy: Policy) -> Objection? {
+  // The reason that she's given is a true one.
+  claim match result {
+    some(:flawed(flaw)) => policy.flaw() == flaw
+    some(:too_long) => policy.word_count() > @level.allowance
+    some(:unmended) => any case in @cases { policy.decide(case.loss) != case.mark }
+    none => true
+  }
+
   if policy.flaw() is some(flaw) { return :flawed(flaw) }
   if policy.word_count() > @level.allowance { return :too_long }
   if not @cases.all(case => case.is_settled_by(policy)) { return :unmended }
@@ -89,12 +99,11 @@ pub fn Game.sail(edit self, policy: Policy) -> Outcome {
   claim if policy.word_count() > @level.allowance { result is :held_back(_) }
   claim if result is :held_back(_) { identical(self, old self) }
 
-  // A readable wording that fits the allowance and every mark on the desk always gets to sail.
-  claim if result is :held_back(_) {
-    policy.flaw() is not none
+  // A wording sails just when it's readable, and fits the allowance and every mark on the desk.
+  claim (result is :held_back(_))
+    == (policy.flaw() is not none
       or policy.word_count() > @level.allowance
-      or any case in @cases { policy.decide(case.loss) != case.mark }
-  }
+      or any case in old @cases { policy.decide(case.loss) != case.mark })
 
   // A season that isn't won brings claims that are new, and that the wording gets wrong.
   claim if result is :claims(claims) {

@@ -21,6 +21,8 @@ pub fn Level.new(
   take first_impression: Policy,
   allowance: Size,
 ) -> Level {
+  claim result.intention() == old intention and result.allowance == allowance
+
   Level { title, brief, advice, allowance, intended: intention, simplified: first_impression }
 }
 

@@ -19,6 +19,8 @@ const clients: List<Text> = [
 ]
 
 pub fn commission(number: Int, edit rng: Rng) -> Level {
+  claim result.allowance == result.intention().word_count()
+
   loop {
     phrases = draw_phrases(edit rng)
     intention = Policy(phrases.join(" "))

@@ -4,6 +4,7 @@ test "a commission has a full stack and a surprise, and can be won" (seed: Int) 
   var rng = random.new(seed)
   level = commission(1, edit rng)
   expect 5 <= level.allowance <= 8 and level.brief.char_count() <= 78
+  expect not has_spare_word(level.intention())
 
   var game = Game(level, seed)
   expect game.cases.size == 8 and game.cases.count(case => case.mark is :pay) == 4

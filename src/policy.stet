@@ -109,7 +109,11 @@ pub fn Policy.word_count(self) -> Size {
   @tokens.size
 }
 
-pub fn Policy.known_words(self) -> List<Word> { @tokens.filter_map(token => token.word) }
+pub fn Policy.known_words(self) -> List<Word> {
+  claim result == typed_words(@tokens, @tokens.size).map(placed => placed.word)
+
+  @tokens.filter_map(token => token.word)
+}
 
 pub fn Policy.typed_word(self, position: Size) -> Str {
   @text[@tokens[position].start..@tokens[position].end]

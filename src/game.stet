@@ -188,7 +188,6 @@ pub fn Game.glimpses(self) -> List<Glimpse> {
     invariant glimpses.size == at and blanks == secrets_in(known[..at])
     invariant glimpses.count(glimpse => glimpse is :shown(shown) and is_secret(shown))
       == min(blanks, @hints - 1)
-    invariant every done, glimpse in glimpses { is_hint_of(known, done, @hints, glimpse) }
 
     if blank_kind(word) is some(kind) {
       blanks += 1

@@ -16,6 +16,8 @@
    differs on even one, I don't.
 5. A season that I don't win brings claims that I haven't seen, and my wording got each one wrong.
 6. I can't sail, or win, with more words than the allowance.
+7. Until I win, the screens tell me about the intention only through the marks, the claims, the
+   allowance and the hints that I took, apart from the level's own title, brief and advice.
 
 ## Other rules that a player would notice
 - Every word counts toward the allowance, including `all`, `also`, `except` and `unless`. Capitals

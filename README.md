@@ -39,16 +39,42 @@ back in English.
 | Esc | go to the list of levels, where `q` quits |
 
 ## What's proved
-- A loss is paid just when some clause of the policy pays it and no later one refuses it. Splitting
-  the text into clauses, what each word covers, and naming the deciding words are only tested.
-- The hidden intention never changes during a level, and every mark on the desk agrees with it.
-- Sailing wins just when the wording is readable, is inside the allowance, and decides every
-  possible loss as the intention does. What counts as readable, and as a word, is only tested.
-- A wording that's over the allowance never sails, and being held back changes nothing in the game.
-  A readable one that's inside it, and is right about every loss on the desk, always sails.
-- A season that isn't won brings at least one claim. Each is new, the wording gets it wrong, and it
-  joins the desk.
-- There's no dead end: at any point, the firm's own wording would win.
+The proofs are about calls that return, so they don't rule out a panic.
 
-That the intention is readable and fits the allowance is checked whenever a level is made. The
-screens, the keys, the hints and how instructive the chosen losses are, are only tested.
+**Reading and deciding**
+- The policy that's judged, and that sails, is the text in the editor. What each key does to that
+  text is only tested.
+- Each run of characters between spaces, commas, full stops and semicolons counts as one word, and
+  is the word in the list with that spelling, if there is one. The clauses hold just those known
+  words, in the order that they were typed.
+- A wording is readable just when every word is known and every joiner stands between two terms.
+- A loss is paid just when some clause pays it and no later one refuses it. What each term covers
+  is only tested, for every term and every loss.
+- The deciding words are just the joiners and fitting terms of the clause that decides, and of any
+  later one that would have reversed it, with the let-out that stopped it. There are some unless no
+  clause refuses the loss and none offers to pay it. That they're in order, that they alone would
+  decide the same way, and that the screens show them are only tested.
+
+**Sailing and winning**
+- The fleet sails just when the wording is readable, is inside the allowance, and is right about
+  every loss on the desk. Otherwise nothing in the game changes, and the objection is a true one.
+- Sailing wins just when such a wording decides every possible loss as the intention does. The
+  wording that's kept after a win is one that wins.
+- A season that isn't won brings one to three claims. None was on the desk, the wording gets each
+  one wrong, and they join the desk. That they differ from one another is only tested.
+- There's no dead end: at any point, the firm's own wording would win. This rests on the intention
+  being readable and fitting the allowance, which is checked at run time whenever a level is made.
+
+**The hidden intention**
+- No screen or key changes a level's intention, or takes back a mark, a hint, a season or a win.
+- Every mark agrees with the intention, on the desk and at sea. Putting a mark into words, as in
+  "The firm agrees", is only tested.
+- Outside src/level.stet, the intention is read only to mark at most eight opening losses, to sail,
+  to give hints, and to show it once the level is won. The compiler checks that list.
+- A hint is taken only after `!`, and the fleet sails only after Enter. Hints are true, and show
+  nothing but the outline and one more term for each hint after the first.
+- That two intentions with the same marks, allowance and hints draw the very same screens is only
+  tested, on two pairs of them. A level's title, brief and advice are clues on purpose.
+
+Also only tested: all that's drawn, the other keys, that no word of an intention can be struck out,
+and how instructive the chosen losses are.

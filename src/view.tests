@@ -277,6 +277,19 @@ test "nothing on the desk is cut off at 80 by 24, in any level" {
   }
 }
 
+test "a wording that's pasted with its line break hides nothing" {
+  var player = Player()
+  _ = player.press("\r")
+  player.act(:paste("food silk\n"))
+  expect player.press("=").contains("food silk")
+  expect player.press("=").contains("all  also  except  unless")
+}
+
+test "a reading that needs a third row is shown to its end" {
+  screen = screen_after("wooden theft also sealed water except flimsy peril")
+  expect screen.words().list().join(" ").contains("lost to peril in flimsy packing.")
+}
+
 type Action =
   | word(words.Word)
   | text(Text)

@@ -4,6 +4,7 @@ import ./helpers { wording_of }
 import ./level { Level }
 import ./loss { Cargo, Loss }
 import ./policy { Policy, Verdict }
+import ./prose
 import ./voyage { Voyage }
 import ./words { vocabulary }
 
@@ -285,9 +286,53 @@ test "a wording that's pasted with its line break hides nothing" {
   expect player.press("=").contains("all  also  except  unless")
 }
 
+fn on_one_line(screen: Str) -> Text { screen.words().list().join(" ") }
+
 test "a reading that needs a third row is shown to its end" {
   screen = screen_after("wooden theft also sealed water except flimsy peril")
-  expect screen.words().list().join(" ").contains("lost to peril in flimsy packing.")
+  expect on_one_line(screen).contains("lost to peril in flimsy packing.")
+}
+
+table Gap    | typed: Str {
+  space      | " "
+  comma      | ", "
+  line_break | "\n"
+}
+
+type Draft = List<(words.Word, Gap)> where it.size <= 30
+type Spare = Int where 0 <= it <= 4
+
+test "no draft hides itself, the word list or the chart" (
+  draft: Draft,
+  wider: Spare,
+  taller: Spare,
+) {
+  set_time_limit(120s)
+  var player = Player((80 + wider, 24 + taller))
+  _ = player.press("\r")
+  player.act(:paste(draft.map(((word, gap)) => "{word.spelling()}{gap.typed}").join("")))
+  (list, chart) = (player.press(""), player.press("="))
+
+  (rows, _) = player.app.desk().editor.visible_rows(78 + wider, 3)
+  for screen in [list, chart] {
+    for at, row in rows {
+      expect screen.lines()[3 + at].trim() == row.map(run => run.text).join("").trim()
+    }
+
+    expect screen.contains(" right") and screen.contains("Esc levels")
+  }
+
+  expect list.contains("all  also  except  unless") and list.contains("Your policy")
+  expect chart.contains("A red capital is wrong.")
+  for cargo in Cargo.all { expect chart.contains("\n {cargo.name.pad_end(8)}") }
+}
+
+test "the wordiest policies that could sail are read back whole" {
+  :term(term) = each(vocabulary) else return
+  next = each("", "also ", "except ", "unless ") + term.spelling()
+  wording = term.spelling() + " {next}".repeat(8 / next.words().count())
+  screen = screen_after(each("", "=") + wording)
+  expect on_one_line(screen).contains(prose.reading(Policy(wording)))
 }
 
 type Action =

@@ -26,6 +26,9 @@
   port. While she types, an unknown word or an empty phrase has no effect on any decision.
 - Deciding words are never cut off at sea. If their sentence doesn't fit the line, they follow a
   bare `yes:` or `no:`.
+- The wording and its English reading share four rows. A wording of up to nine words on one row is
+  read back whole, and a longer one takes rows from the reading. To make room for the fourth, an 80
+  by 24 window leaves out the loss's story, or the chart's heading.
 - The allowance is exactly the length of the firm's wording, and no word of that can be struck out.
 - A level opens with four losses to pay and four to refuse. They also fit a simpler, wrong wording.
 - A season brings three claims, or all that there are if that's fewer. They show different mistakes

@@ -10,7 +10,13 @@ import ./ink { aside, bad, faint, good, plain, run, strong }
 import ./policy { Policy }
 import ./prose
 
-const max_wording_rows = 3
+// The wording and its reading share these rows. They always take the smaller number, so that the
+// losses seldom move while she types.
+const min_policy_rows = 3
+const max_policy_rows = 4
+
+// The list and the chart are each this tall. With a row less, they leave out a line of decoration.
+const full_height_of_losses = 17
 
 pub fn show(edit app: App) {
   ui.intercept_keys(event => not is_command(event) and app.edit_wording(event))
@@ -29,7 +35,15 @@ pub fn show(edit app: App) {
     }
 
     wording(desk)
-    if desk.shows_chart { losses_on_chart(desk) } else { losses_in_list(desk, edit selected) }
+    ui.with_size((_, rows) => {
+      has_room = rows >= full_height_of_losses
+      if desk.shows_chart {
+        losses_on_chart(desk, has_room)
+      } else {
+        losses_in_list(desk, has_room, edit selected)
+      }
+    })
+
     footer(desk)
   })
 
@@ -63,17 +77,22 @@ fn wording(desk: Desk) {
   }
 
   ui.with_size(height: :fit, (columns, _) => {
-    (rows, cursor) = desk.editor.visible_rows(columns, max_wording_rows, word_styles(desk), hint)
+    (rows, cursor) = desk.editor.visible_rows(columns, max_policy_rows - 1, word_styles(desk), hint)
     ui.canvas(height: :fixed(rows.size), (edit frame) => {
       for y, row in rows { frame.put_row(0, y, row) }
       frame.cursor = cursor
     })
-  })
 
-  ui.column(height: :fixed(2), () => {
-    reading = prose.reading(desk.policy)
-    if reading.is_empty() { ui.text(desk.game.advice()) } else { ui.text(reading, style: faint) }
+    reading_or_advice(desk, columns, rows.size)
   })
+}
+
+fn reading_or_advice(desk: Desk, columns: Size, wording_rows: Size) {
+  reading = prose.reading(desk.policy)
+  text = if reading.is_empty() { run(desk.game.advice()) } else { run(reading, faint) }
+  policy_rows =
+    (wording_rows + tui.wrap([text], columns).size).clamp(min_policy_rows, max_policy_rows)
+  ui.column(height: :fixed(policy_rows - wording_rows), () => ui.styled_text([text]))
 }
 
 fn allowance_meter(desk: Desk) -> List<Run> {
@@ -99,21 +118,23 @@ fn word_styles(desk: Desk) -> List<StyledRange> {
   })
 }
 
-fn losses_on_chart(desk: Desk) {
-  ink.rule([run("EVERY POSSIBLE LOSS", faint)])
+fn losses_on_chart(desk: Desk, has_room: Bool) {
+  if has_room { ink.rule([run("EVERY POSSIBLE LOSS", faint)]) }
   ui.column(height: :fill, () => chart.show(desk.policy, desk.game.cases))
   ink.rule(tally(desk, desk.sorted_cases()))
   chart.legend()
   ui.label("Losses on your desk: p the firm pays, r it refuses. A red capital is wrong.")
 }
 
-fn losses_in_list(desk: Desk, edit selected: Size) {
+fn losses_in_list(desk: Desk, has_room: Bool, edit selected: Size) {
   ui.row(gap: 1, () => {
     ui.column(width: :fill, () => case_list(desk, edit selected))
     glossary.show()
   })
 
-  if desk.selected_case() is some(case) { case_in_full(case, desk.policy) }
+  case = desk.selected_case() else return
+  if has_room { ui.label(prose.story(case.loss), style: aside) }
+  ruling_line(case, desk.policy)
 }
 
 fn case_list(desk: Desk, edit selected: Size) {
@@ -152,8 +173,7 @@ fn tally(desk: Desk, cases: [Case]) -> List<Run> {
   [run("{right} of {cases.size} right ")] + marks
 }
 
-fn case_in_full(case: Case, policy: Policy) {
-  ui.label(prose.story(case.loss), style: aside)
+fn ruling_line(case: Case, policy: Policy) {
   style = if case.is_settled_by(policy) { good } else { bad }
   ui.with_size(height: :fixed(1), (room, _) => {
     ui.label(prose.ruling(policy, case.loss, room), style: style)

@@ -264,6 +264,10 @@ test "the chart shows what the wording pays, and which losses it gets wrong" {
   expect screen_after("food==").contains("CARGOES")
 }
 
+test "the chart doesn't offer to move through a list that isn't there" {
+  expect screen_after("food").contains("↑↓ losses") and not screen_after("food=").contains("↑↓")
+}
+
 test "a win shows the chart of all that's paid" {
   expect screen_after("food silk{season}").count("■") == 160 + 1  // One is in the legend.
 }

@@ -384,6 +384,24 @@ test "whatever she does, the policy is what's typed and no mark changes" (action
   }
 }
 
+table keys_named(name: Str) -> List<tui.Key> {
+  "Enter" => [:enter]
+  "Tab"   => [:tab]
+  "Esc"   => [:escape]
+  "↑↓"    => [:up, :down]
+  else    => name.char_list().map(char => tui.Key.char(char))
+}
+
+test "every screen listens for each key that its last line offers" {
+  var player = Player()
+  _ = player.press(each("", "\r", "\r=", "\r?", "\rfood\r", "\rfood\r\r", "\rfood silk{season}"))
+  for offer in player.look().text().lines()[23].trim().split_text("   ") {
+    for key in keys_named(offer.trim().cut(' ').0) {
+      expect player.session.active_events().has(:key(key, :plain))
+    }
+  }
+}
+
 // Starts a game of one level. Two of these open with the same losses if their intentions and first
 // impressions disagree about the same ones.
 fn player_against(intention: Str, first_impression: Str) -> Player {

@@ -31,7 +31,7 @@ back in English.
 |-|-|
 | letters, Left, Right, Backspace | edit the policy |
 | Tab | finish a word |
-| Up, Down | choose a loss, to see its story and the words that decide it |
+| Up, Down | choose a loss in the list, to see its story and the words that decide it |
 | Enter | sail, or skip ahead at sea |
 | `=` | switch to a chart of every possible loss, and back |
 | `!` | take a hint |

@@ -185,15 +185,17 @@ fn footer(desk: Desk) {
     return ui.label(objection_text(objection, desk), style: bad)
   }
 
-  ink.key_line([
-    ("Enter", "sail"),
-    ("Tab", "finish"),
-    ("↑↓", "losses"),
-    ("=", if desk.shows_chart { "list" } else { "chart" }),
-    ("!", "hint"),
-    ("?", "rules"),
-    ("Esc", "levels"),
-  ])
+  for_losses: List<(Str, Str)> = if desk.shows_chart {
+    [("=", "list")]
+  } else {
+    [("↑↓", "losses"), ("=", "chart")]
+  }
+
+  ink.key_line(
+    [("Enter", "sail"), ("Tab", "finish")]
+      + for_losses
+      + [("!", "hint"), ("?", "rules"), ("Esc", "levels")]
+  )
 }
 
 fn objection_text(objection: Objection, desk: Desk) -> Text {

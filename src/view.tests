@@ -47,6 +47,8 @@ fn frame_after(keys: Str) -> tui.Frame {
 
 fn screen_after(keys: Str) -> Text { frame_after(keys).text() }
 
+fn on_one_line(screen: Str) -> Text { screen.words().list().join(" ") }
+
 // Returns the color of each row in the list of losses.
 fn loss_colors(frame: tui.Frame) -> List<tui.Color> {
   frame.runs().filter_map(row => {
@@ -249,6 +251,11 @@ test "the rules fit the screen, and closing them goes back to the wording" {
   expect screen_after("fo?{each("?", "\r")}od").contains("Pay for food.")
 }
 
+test "a dash costs a word, so the rules don't say that all punctuation is free" {
+  expect screen_after("food - silk").contains("3 of 2 words")
+  expect not on_one_line(screen_after("?")).contains("punctuation is free")
+}
+
 test "the chart shows what the wording pays, and which losses it gets wrong" {
   chart = screen_after("food=")
 
@@ -289,8 +296,6 @@ test "a wording that's pasted with its line break hides nothing" {
   expect player.press("=").contains("food silk")
   expect player.press("=").contains("all  also  except  unless")
 }
-
-fn on_one_line(screen: Str) -> Text { screen.words().list().join(" ") }
 
 test "a reading that needs a third row is shown to its end" {
   screen = screen_after("wooden theft also sealed water except flimsy peril")

@@ -256,6 +256,14 @@ test "a dash costs a word, so the rules don't say that all punctuation is free" 
   expect not on_one_line(screen_after("?")).contains("punctuation is free")
 }
 
+test "the rules name just the marks that are free" {
+  rules = screen_after("?")
+  for code in u8('!')..=u8('~') {
+    mark = Char(code)
+    expect rules.contains("“{mark}”") == (Policy("food {mark} silk").word_count() == 2)
+  }
+}
+
 test "the chart shows what the wording pays, and which losses it gets wrong" {
   chart = screen_after("food=")
 

@@ -2,7 +2,7 @@
 // purpose, so that one slip can't change both.
 part of policy
 
-// A gap is a space, a punctuation mark or an end of the text.
+// A gap is a space, a comma, a full stop, a semicolon or an end of the text.
 spec fn is_gap(text: [u8], at: Int) -> Bool {
   at < 0 or at >= text.size or text[at] is ' ' | '\t' | '\r' | '\n' | ',' | '.' | ';'
 }

@@ -18,7 +18,7 @@ const examples: List<(Text, Text)> = [
 
 const small_print = "Each “except” or “also” overrules all that comes before it. An “unless” only "
   + "cancels the clause that it's in. Whatever isn't covered is refused. Every word counts toward "
-  + "the allowance, and punctuation is free, since it means nothing."
+  + "the allowance. The marks “,” “.” and “;” are free, and mean nothing."
 
 const winning = "Any wording that decides every possible loss as the firm would is a winner."
 

@@ -330,7 +330,8 @@ test "no draft hides itself, the word list or the chart" (
   player.act(:paste(draft.map(((word, gap)) => "{word.spelling()}{gap.typed}").join("")))
   (list, chart) = (player.press(""), player.press("="))
 
-  (rows, _) = player.app.desk().editor.visible_rows(78 + wider, 3)
+  desk = player.app.desk()
+  (rows, _) = desk.editor.visible_rows(78 + wider, 3)
   for screen in [list, chart] {
     for at, row in rows {
       expect screen.lines()[3 + at].trim() == row.map(run => run.text).join("").trim()
@@ -339,7 +340,8 @@ test "no draft hides itself, the word list or the chart" (
     expect screen.contains(" right") and screen.contains("Esc levels")
   }
 
-  expect list.contains("all  also  except  unless") and list.contains("Your policy")
+  expect list.contains("all  also  except  unless")
+  expect list.contains(prose.ruling(desk.policy, desk.sorted_cases()[0].loss, 78 + wider))
   expect chart.contains("A red capital is wrong.")
   for cargo in Cargo.all { expect chart.contains("\n {cargo.name.pad_end(8)}") }
 }

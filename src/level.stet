@@ -1,7 +1,8 @@
 // A level is a hidden intention, and a word allowance that it fits.
+import ./hidden { Hidden }
 import ./policy { Policy }
 
-// The two wordings are private so that main can list all that reads them.
+// The two wordings are hidden so that main can list all that reads them, even in this file.
 pub type Level {
   pub readonly title: Text,
   // A line from the firm, which points toward the intention without giving it away.
@@ -9,9 +10,10 @@ pub type Level {
   // What the level teaches, shown while the policy is blank.
   pub readonly advice: Text,
   pub readonly allowance: Size,
-  intended: Policy,
-  simplified: Policy,
-} where intended.flaw() is none and intended.word_count() <= allowance
+  intended: Hidden<Policy>,
+  simplified: Hidden<Policy>,
+}
+  claim @intention().flaw() is none and @intention().word_count() <= @allowance
 
 pub fn Level.new(
   take title: Text,
@@ -21,13 +23,21 @@ pub fn Level.new(
   take first_impression: Policy,
   allowance: Size,
 ) -> Level {
+  require intention.flaw() is none, intention.word_count() <= allowance
   claim result.intention() == old intention and result.allowance == allowance
 
-  Level { title, brief, advice, allowance, intended: intention, simplified: first_impression }
+  Level {
+    title,
+    brief,
+    advice,
+    allowance,
+    intended: Hidden.of(intention),
+    simplified: Hidden.of(first_impression),
+  }
 }
 
-pub fn Level.intention(self) -> read Policy { @intended }
+pub fn Level.intention(self) -> read Policy { @intended.open() }
 
 // A simpler wording that the past losses also agree with, so that the voyages have something to
 // find.
-pub fn Level.first_impression(self) -> read Policy { @simplified }
+pub fn Level.first_impression(self) -> read Policy { @simplified.open() }

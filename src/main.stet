@@ -9,6 +9,7 @@ import extra/term_ui as ui
 import ./app { App }
 import ./campaign
 import ./game { Game }
+import ./hidden { Hidden }
 import ./level { Level }
 import ./view
 
@@ -22,6 +23,7 @@ claim never uses Level.intention except [
 ]
 
 claim never uses Level.first_impression except [Game.new]
+claim never uses Hidden.open except [Level.intention, Level.first_impression]
 
 // A game of wording a cargo insurance policy in very few words.
 data Options is cli.Cli {}

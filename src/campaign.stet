@@ -2,6 +2,11 @@
 import ./level { Level }
 import ./policy { Policy }
 
+// To count the levels, the build has to make them. So it's the build that stops at an intention
+// that's unreadable or over its allowance, and not the player's game.
+const level_count = levels().size
+claim level_count == 12
+
 pub fn levels() -> List<Level> {
   [
     Level(

@@ -94,6 +94,12 @@ pub fn App.sail(edit self) {
       }
   }
 
+  // The claims that she's shown at sea are just those that join her desk.
+  claim if (old self).desk().game.objection(@desk().policy) is none and not @desk().game.is_won {
+    @screen is :at_sea(voyage)
+      and @desk().game.cases == (old self).desk().game.cases + voyage.incidents
+  }
+
   match @desks[@current].sail() {
     :held_back(_) => {}
     :claims(claims) => @screen = :at_sea(Voyage.with_claims(claims))

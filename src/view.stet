@@ -26,6 +26,8 @@ pub fn show(edit app: App) {
   // Nor can a screen sound out the firm on the quiet, even with a copy of the game.
   claim before Game.take_hint(_) { ui.is_pressed(key: :char('!')) returned true }
   claim before Game.sail(_, _) { ui.is_pressed(key: :enter) returned true }
+  claim never uses Game.take_hint except [show_screen]
+  claim never uses Game.sail except [show_screen]
   claim never uses Game.new except [App.sail]
 
   ui.with_size((columns, rows) => {
@@ -37,6 +39,14 @@ pub fn show(edit app: App) {
 }
 
 fn show_screen(edit app: App) {
+  // A key buys one hint or one season, so there's none to spare for a trial run on a copy.
+  claim Game.take_hint.calls.size <= 1
+  claim Game.sail.calls.size <= 1
+
+  // And what it buys is counted on her desk.
+  claim every Game.take_hint(game) returned _ { app.desk().game.hints == game.hints }
+  claim every Game.sail(game, _) returned _ { app.desk().game.seasons == game.seasons }
+
   match app.screen {
     :menu => menu_view.show(edit app)
     :desk => {

@@ -2,7 +2,7 @@ import ./campaign { levels }
 import ./game { Case }
 import ./helpers { wording_of }
 import ./level { Level }
-import ./loss { Cargo, Loss }
+import ./loss { Cargo, Loss, all_losses }
 import ./policy { Policy, Verdict }
 import ./prose
 import ./voyage { Voyage }
@@ -16,8 +16,8 @@ const escape = "\x1b"
 
 type Player { app: App, session: ui.Session }
 
-fn Player.new(size: (Int, Int) = (80, 24)) -> Player {
-  Player { app: App(levels(), 1), session: ui.Session.new(size, options.theme) }
+fn Player.new(size: (Int, Int) = (80, 24), seed: Int = 1) -> Player {
+  Player { app: App(levels(), seed), session: ui.Session.new(size, options.theme) }
 }
 
 fn Player.look(edit self) -> tui.Frame {
@@ -97,7 +97,7 @@ test "a season's claims join the losses" {
 test "the firm's wording is shown after a win, and Enter goes on to the next level" {
   var player = Player()
   won = player.press("\rsilk food{season}")
-  expect won.contains("silk food") and won.contains("food silk")
+  expect on_one_line(won).contains("Your wording silk food The firm's own wording food silk")
   expect player.press("\r").contains(levels()[1].brief)
   expect player.press(escape).contains("won in 1 season")
 }
@@ -231,6 +231,78 @@ test "the desk and the sea both show each verdict, with just its deciding words"
     underlined = frame.runs()[3].filter(run => run.style.underline).map(run => run.text)
     expect underlined.join(" ") == policy.quote(policy.deciding_words(case.loss))
     _ = player.press(down)
+  }
+}
+
+// Opens the last written level, sails a season, and then replaces the wording.
+fn player_after_a_season(wording: Str, seed: Int) -> Player {
+  var player = Player(seed: seed)
+  _ = player.press("{down.repeat(11)}\rluxury peril{season}\x15")
+  player.act(:paste(wording))
+  expect player.app.desk().game.cases.size == 11 and player.app.desk().policy.text == wording
+  player
+}
+
+test "each row of the list has its loss, its mark and its last deciding words" (
+  chosen: Wording,
+  seed: Int,
+) {
+  set_time_limit(120s)
+  policy = Policy(wording_of(chosen))
+  var player = player_after_a_season(policy.text, seed)
+  rows = player.look().runs().filter_map(row => {
+    row.first_where(run => run.text.starts_with("✓ ") or run.text.starts_with("✗ "))
+  })
+
+  cases = player.app.desk().sorted_cases()
+  expect Set.of(cases) == Set.of(player.app.desk().game.cases) and rows.size == cases.size
+  for at, case in cases {
+    (loss, verdict) = (case.loss, policy.decide(case.loss))
+    (tick, color) = if verdict == case.mark { ("✓", tui.Color.green) } else { ("✗", :red) }
+    (facts, some(reason)) = on_one_line(rows[at].text).cut(':') else panic("it has no ruling")
+    expect rows[at].style.color == color
+    expect facts
+      == "{tick} {loss.cargo.name} {loss.cause.name} {loss.packing.name} {case.mark.name} "
+        + if verdict is :pay { "yes" } else { "no" }
+
+    deciding = policy.quote(policy.deciding_words(loss))
+    if reason.strip_prefix("…") is some(last_words) {
+      expect deciding.ends_with(" {last_words}")
+    } else {
+      expect reason.trim() == if deciding.is_empty() { "not covered" } else { deciding[..] }
+    }
+  }
+}
+
+// Finds a loss on the chart as the player would, by the labels.
+fn chart_cell(lines: [Str], loss: Loss) -> Char? {
+  header = try lines.find_last_where(line => line.trim().starts_with("storm "))
+  block = try lines[header].words().list().find(loss.cause.name)
+  initials = try lines[header + 1].words().get(block)
+  row = try lines[header..].first_where(line => line.words().first() == loss.cargo.name)
+  cells = try row.words().get(block + 1)
+  cells.char_list().get(try initials.find(loss.packing.name[0]))
+}
+
+test "each cell of the chart has the wording's verdict, or the firm's mark" (
+  chosen: Wording,
+  seed: Int,
+) {
+  set_time_limit(120s)
+  policy = Policy(wording_of(chosen))
+  var player = player_after_a_season(policy.text, seed)
+  screen = player.press("=")
+  lines = screen.lines()
+  for loss in all_losses() {
+    mark = player.app.desk().game.cases.first_where(case => case.loss == loss)?.mark
+    expect chart_cell(lines, loss) == match (policy.decide(loss), mark) {
+      (:pay, none) => '■'
+      (:refuse, none) => '·'
+      (:pay, some(:pay)) => 'p'
+      (:refuse, some(:refuse)) => 'r'
+      (:refuse, some(:pay)) => 'P'
+      (:pay, some(:refuse)) => 'R'
+    }
   }
 }
 

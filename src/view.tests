@@ -492,7 +492,7 @@ test "every screen listens for each key that its last line offers" {
 // Starts a game of one level. Two of these open with the same losses if their intentions and first
 // impressions disagree about the same ones.
 fn player_against(intention: Str, first_impression: Str) -> Player {
-  level = Level("Title", "Brief", "Advice", Policy(intention), Policy(first_impression), 5)
+  level = Level("Title", "Brief", "Advice", Policy(intention), Policy(first_impression), 9)
   Player { app: App([level], 1), session: ui.Session.new((80, 24), options.theme) }
 }
 
@@ -543,6 +543,29 @@ test "whatever she does, only marks and hints tell two intentions apart" (
     first.act(action)
     second.act(action)
     if not first.has_been_told_as_much(second) { return }
+    expect first.look().runs() == second.look().runs()
+  }
+}
+
+// A readable wording of at most nine words.
+data Intention { first: words.Term, rest: List<(words.Joiner?, words.Term)> } where rest.size <= 4
+
+fn Intention.text(self) -> Text {
+  pieces = @rest.map(((joiner, term)) => " {joiner?.name else ""} {term.spelling()}")
+  @first.spelling() + pieces.join("")
+}
+
+test "any two intentions look the same, until the fleet sails or she takes a hint" (
+  one: Intention,
+  other: Intention,
+  chosen: Wording,
+) {
+  set_time_limit(120s)
+  var first = player_against(one.text(), other.text())
+  var second = player_against(other.text(), one.text())
+  for keys in ["", "\r", wording_of(chosen), down, "=", "?", "\r=", escape, "\r", " rubbish\r"] {
+    _ = (first.press(keys), second.press(keys))
+    expect first.has_been_told_as_much(second)
     expect first.look().runs() == second.look().runs()
   }
 }

@@ -17,6 +17,8 @@ pub type Desk {
 }
   // The policy that's judged and that sails is the text in the editor, and nothing else.
   claim @policy.text == @editor.before_cursor + @editor.after_cursor
+  // An objection that's on show is still true of the wording.
+  claim @objection is none or @objection == @game.objection(@policy)
   // The wording that's shown after a win is one that wins.
   claim if @game.is_won { @game.is_won_by(@policy) }
   claim every method { @game.carries_on(old @game) }

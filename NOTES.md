@@ -5,6 +5,10 @@
   No combination is ruled out, so the player never has to guess which ones can happen.
 - **May she sail before the policy is mended?** Taken as no: it has to be readable, inside the
   allowance, and right about every loss on the desk. While she works it may be none of these.
+- **How tight is "a tight word allowance"?** Taken as the length of the firm's own wording, though a
+  different wording may be shorter. `peril pirates` wins level 3 in two of its four words, without
+  the `except` that it's there to teach, and level 11 can be won in eight of its nine. The
+  alternative is to allow only as many words as the shortest winner, and rewrite those levels.
 - **Is progress kept between runs?** The spec doesn't ask for it, so nothing is saved, and every
   level is open from the start.
 

@@ -61,20 +61,25 @@ The proofs are about calls that return, so they don't rule out a panic.
 - Sailing wins just when such a wording decides every possible loss as the intention does. The
   wording that's kept after a win is one that wins.
 - A season that isn't won brings one to three claims. None was on the desk, the wording gets each
-  one wrong, and they join the desk. That they differ from one another is only tested.
+  one wrong, and the ones that the voyage holds are those that join the desk. That they differ from
+  one another is only tested.
 - There's no dead end: at any point, the firm's own wording would win. This rests on the intention
-  being readable and fitting the allowance, which is checked at run time whenever a level is made.
+  being readable and fitting the allowance, which is checked whenever a level is made: at the build
+  for the twelve written ones, and at run time for a commission.
 
 **The hidden intention**
 - No screen or key changes a level's intention, or takes back a mark, a hint, a season or a win.
 - Every mark agrees with the intention, on the desk and at sea. Putting a mark into words, as in
   "The firm agrees", is only tested.
-- Outside src/level.stet, the intention is read only to mark at most eight opening losses, to sail,
-  to give hints, and to show it once the level is won. The compiler checks that list.
-- A hint is taken only after `!`, and the fleet sails only after Enter. Hints are true, and show
-  nothing but the outline and one more term for each hint after the first.
+- Once a level is made, its intention is read only to choose and mark at most eight opening losses,
+  to sail, to give hints, and to show it once the level is won. The compiler checks that list, given
+  that src/hidden.stet has no reader but `open`.
+- A hint is taken only after `!`, and the fleet sails only after Enter. Drawing a screen takes at
+  most one of each, and the open desk counts it, so no screen can try a wording on the quiet.
+- Hints are true, and show nothing but the outline and one more term for each hint after the first.
 - That two intentions with the same marks, allowance and hints draw the very same screens is only
-  tested, on two pairs of them. A level's title, brief and advice are clues on purpose.
+  tested: on generated pairs before the first season or hint, and on one pair after that. A level's
+  title, brief and advice are clues on purpose.
 
 Also only tested: all that's drawn, the other keys, that no word of an intention can be struck out,
 and how instructive the chosen losses are.

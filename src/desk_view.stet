@@ -10,7 +10,7 @@ import ./ink { aside, bad, faint, good, plain, run, strong }
 import ./policy { Policy }
 import ./prose
 
-// The wording and its reading share these rows. They always take the smaller number, so that the
+// The wording and its reading share these rows. They never take fewer than three, so that the
 // losses seldom move while she types.
 const min_policy_rows = 3
 const max_policy_rows = 4

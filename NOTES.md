@@ -1,16 +1,7 @@
 # Notes
 
 ## Open questions about the spec
-- **What are "all possible cases"?** Taken as every cargo, lost to every cause, in every packing.
-  No combination is ruled out, so the player never has to guess which ones can happen.
-- **May she sail before the policy is mended?** Taken as no: it has to be readable, inside the
-  allowance, and right about every loss on the desk. While she works it may be none of these.
-- **How tight is "a tight word allowance"?** Taken as the length of the firm's own wording, though a
-  different wording may be shorter. `peril pirates` wins level 3 in two of its four words, without
-  the `except` that it's there to teach, and level 11 can be won in eight of its nine. The
-  alternative is to allow only as many words as the shortest winner, and rewrite those levels.
-- **Is progress kept between runs?** The spec doesn't ask for it, so nothing is saved, and every
-  level is open from the start.
+None.
 
 ## Rules that must always hold
 1. A claim is decided by what I wrote and nothing else, and I'm shown the words that decided it.
@@ -24,6 +15,10 @@
    allowance and the hints that I took, apart from the level's own title, brief and advice.
 
 ## Other rules that a player would notice
+- Every cargo, lost to every cause, in every packing is a possible loss.
+- The fleet sails only under a mended policy: one that's readable, inside the allowance, and right
+  about every loss on the desk. While she works it may be none of these.
+- Nothing is saved between runs, for now, and every level is open from the start.
 - Every word counts toward the allowance, including `all`, `also`, `except` and `unless`. Capitals
   don't matter, and commas, full stops and semicolons are only spaces.
 - An unknown word, or a joiner with no phrase on one side, is unreadable and keeps the fleet in
@@ -33,7 +28,6 @@
 - The wording and its English reading share four rows. A wording of up to nine words on one row is
   read back whole, and a longer one takes rows from the reading. To make room for the fourth, an 80
   by 24 window leaves out the loss's story, or the chart's heading.
-- The allowance is exactly the length of the firm's wording, and no word of that can be struck out.
 - A level opens with four losses to pay and four to refuse. They also fit a simpler, wrong wording.
 - A season brings three claims, or all that there are if that's fewer. They show different mistakes
   where they can.

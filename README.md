@@ -13,6 +13,10 @@ The firm has marked some past losses as ones to pay or refuse. Type a policy tha
 right inside the word allowance, and press Enter to sail. The fleet comes home with claims that your
 wording gets wrong. You win when there's none to find among all 360 possible losses.
 
+An allowance is the length of the firm's own wording, and no word of that can be struck out. A
+commission, which is a level that the game makes up, may happen to have a different, shorter winner.
+That's a fair win.
+
 To try it, press Enter to open the first level, type `food`, and press Enter again.
 
 | Wording | Pays for |

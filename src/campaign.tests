@@ -1,3 +1,4 @@
+import ./game { Game }
 import ./loss { all_losses }
 
 fn decide_alike(a: Policy, b: Policy) -> Bool {
@@ -25,4 +26,15 @@ test "each first impression is a fair wording, and is wrong" {
 test "the levels never get shorter, and each brief fits a line" {
   expect levels().map(level => level.allowance).is_sorted()
   for level in levels() { expect level.brief.char_count() <= 78 }
+}
+
+fn wins(number: Size, wording: Str) -> Bool {
+  var game = Game(levels()[number - 1], 1)
+  game.sail(Policy(wording)) is :won
+}
+
+test "All Risks can't be won with words to spare" { expect not wins(3, "peril pirates") }
+
+test "The Widow's Fleet can't be won with a word to spare" {
+  expect not wins(11, "sealed also peril theft except luxury crew clocks")
 }

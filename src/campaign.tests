@@ -1,5 +1,6 @@
 import ./game { Game }
 import ./loss { all_losses }
+import ./shortest { shortest_winner }
 
 fn decide_alike(a: Policy, b: Policy) -> Bool {
   all_losses().all(loss => a.decide(loss) == b.decide(loss))
@@ -37,4 +38,18 @@ test "All Risks can't be won with words to spare" { expect not wins(3, "peril pi
 
 test "The Widow's Fleet can't be won with a word to spare" {
   expect not wins(11, "sealed also peril theft except luxury crew clocks")
+}
+
+test "no level can be won in fewer words than its allowance" {
+  set_time_limit(120s)
+  expect levels().filter_map(level => shortest_winner(level.intention(), level.allowance - 1)) == []
+}
+
+test "the same search finds a winner for each level, given the whole allowance" {
+  set_time_limit(120s)
+  for level in levels() {
+    var game = Game(level, 1)
+    expect shortest_winner(level.intention(), level.allowance) is some(wording)
+      and game.sail(Policy(wording)) is :won
+  }
 }

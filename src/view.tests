@@ -1,6 +1,6 @@
 import ./campaign { levels }
 import ./game { Case }
-import ./helpers { wording_of }
+import ./helpers { Intention, wording_of }
 import ./level { Level }
 import ./loss { Cargo, Loss, all_losses }
 import ./policy { Policy, Verdict }
@@ -545,14 +545,6 @@ test "whatever she does, only marks and hints tell two intentions apart" (
     if not first.has_been_told_as_much(second) { return }
     expect first.look().runs() == second.look().runs()
   }
-}
-
-// A readable wording of at most nine words.
-data Intention { first: words.Term, rest: List<(words.Joiner?, words.Term)> } where rest.size <= 4
-
-fn Intention.text(self) -> Text {
-  pieces = @rest.map(((joiner, term)) => " {joiner?.name else ""} {term.spelling()}")
-  @first.spelling() + pieces.join("")
 }
 
 test "any two intentions look the same, until the fleet sails or she takes a hint" (

@@ -13,6 +13,7 @@ None.
 6. I can't sail, or win, with more words than the allowance.
 7. Until I win, the screens tell me about the intention only through the marks, the claims, the
    allowance and the hints that I took, apart from the level's own title, brief and advice.
+8. None of the twelve written levels can be won in fewer words than its allowance.
 
 ## Other rules that a player would notice
 - Every cargo, lost to every cause, in every packing is a possible loss.

@@ -13,9 +13,9 @@ The firm has marked some past losses as ones to pay or refuse. Type a policy tha
 right inside the word allowance, and press Enter to sail. The fleet comes home with claims that your
 wording gets wrong. You win when there's none to find among all 360 possible losses.
 
-An allowance is the length of the firm's own wording, and no word of that can be struck out. A
-commission, which is a level that the game makes up, may happen to have a different, shorter winner.
-That's a fair win.
+An allowance is the length of the firm's own wording, and no word of that can be struck out. None
+of the twelve written levels can be won in fewer words. A commission, which is a level that the game
+makes up, may happen to have a different, shorter winner, and that's a fair win.
 
 To try it, press Enter to open the first level, type `food`, and press Enter again.
 
@@ -86,4 +86,5 @@ The proofs are about calls that return, so they don't rule out a panic.
   title, brief and advice are clues on purpose.
 
 Also only tested: all that's drawn, the other keys, that no word of an intention can be struck out,
-and how instructive the chosen losses are.
+that no written level has a shorter winner (by a search of every shorter wording), and how
+instructive the chosen losses are.

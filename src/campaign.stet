@@ -31,8 +31,8 @@ pub fn levels() -> List<Level> {
       title: "All Risks",
       brief: "The brass plate says ALL RISKS. The partners didn't mean it literally.",
       advice: "“except” takes cover away, so “all except fire” pays for every loss but a fire.",
-      intention: Policy("all except neglect crew"),
-      first_impression: Policy("all except neglect"),
+      intention: Policy("all except fragile peril"),
+      first_impression: Policy("all except fragile"),
       allowance: 4,
     ),
     Level(
@@ -98,8 +98,8 @@ pub fn levels() -> List<Level> {
       title: "The Widow's Fleet",
       brief: "She insures nearly everything, and trusts nobody with the best of it.",
       advice: "When most losses are paid, start from “all” and study the refusals.",
-      intention: Policy("all except neglect unless sealed except luxury clocks crew"),
-      first_impression: Policy("all except neglect"),
+      intention: Policy("all except water unless sealed except luxury clocks crew"),
+      first_impression: Policy("all except water"),
       allowance: 9,
     ),
     Level(

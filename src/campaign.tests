@@ -1,5 +1,6 @@
-import ./game { Game }
-import ./loss { all_losses }
+import ./game { Game, Outcome }
+import ./loss { Cargo, Cause, Loss, Packing, all_losses }
+import ./policy { Verdict }
 import ./shortest { shortest_winner }
 
 fn decide_alike(a: Policy, b: Policy) -> Bool {
@@ -29,15 +30,37 @@ test "the levels never get shorter, and each brief fits a line" {
   for level in levels() { expect level.brief.char_count() <= 78 }
 }
 
-fn wins(number: Size, wording: Str) -> Bool {
+fn sail_in(number: Size, wording: Str) -> Outcome {
   var game = Game(levels()[number - 1], 1)
-  game.sail(Policy(wording)) is :won
+  game.sail(Policy(wording))
 }
 
-test "All Risks can't be won with words to spare" { expect not wins(3, "peril pirates") }
+fn mark_in(number: Size, cargo: Cargo, cause: Cause, packing: Packing) -> Verdict {
+  levels()[number - 1].intention().decide(Loss { cargo, cause, packing })
+}
+
+test "All Risks can't be won with words to spare" {
+  expect sail_in(3, "peril pirates") is not :won
+  expect sail_in(3, each("all except fragile peril", "all unless peril fragile")) is :won
+
+  too_long = "food cloth also neglect theft"
+  expect decide_alike(Policy(too_long), levels()[2].intention())
+  expect sail_in(3, too_long) == :held_back(:too_long)
+}
 
 test "The Widow's Fleet can't be won with a word to spare" {
-  expect not wins(11, "sealed also peril theft except luxury crew clocks")
+  expect sail_in(11, "sealed also peril theft except luxury crew clocks") is not :won
+  expect sail_in(11, "all except water crates flimsy except luxury clocks crew") is :won
+}
+
+test mark_in {
+  3, :glass, :fire, :crates  => :refuse
+  3, :glass, :rats, :crates  => :pay
+  3, :tea, :fire, :sacks     => :pay
+  11, :wool, :storm, :crates => :refuse
+  11, :clocks, :crew, :tins  => :refuse
+  11, :wool, :storm, :kegs   => :pay
+  11, :wool, :rats, :sacks   => :pay
 }
 
 test "no level can be won in fewer words than its allowance" {

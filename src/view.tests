@@ -166,7 +166,7 @@ test "a winning voyage has losses that the firm agrees with" {
 
 test "a wording that pays too much is told that the firm would have refused" {
   var player = Player()
-  home = player.press("{down}{down}\rall except neglect\r\r")
+  home = player.press("{down.repeat(6)}\rall except luxury theft\r\r")
   expect home.count("Your policy pays, by “all”.") == 3
   expect home.count("✗ The firm would have refused.") == 3
 }

@@ -336,6 +336,15 @@ test "the rules name just the marks that are free" {
   }
 }
 
+test "a pasted no-break space parts two words" {
+  var player = Player()
+  _ = player.press("\r")
+  player.act(:paste("food\u{A0}silk"))
+  expect player.press("").contains("2 of 2 words")
+    and player.press("").contains("Pay for food or silk.")
+  expect player.press(season).contains("Watertight")
+}
+
 test "the chart shows what the wording pays, and which losses it gets wrong" {
   chart = screen_after("food=")
 

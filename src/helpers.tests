@@ -9,3 +9,9 @@ pub fn Intention.text(self) -> Text {
   pieces = @rest.map(((joiner, term)) => " {joiner?.name else ""} {term.spelling()}")
   @first.spelling() + pieces.join("")
 }
+
+// Unicode's space separators, which are its category Zs.
+pub const spaces = (
+  " \u{A0}\u{1680}\u{2000}\u{2001}\u{2002}\u{2003}\u{2004}\u{2005}\u{2006}\u{2007}"
+    + "\u{2008}\u{2009}\u{200A}\u{202F}\u{205F}\u{3000}"
+).char_list()

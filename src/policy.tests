@@ -1,4 +1,5 @@
-import ./helpers { wording_of }
+import unicode
+import ./helpers { spaces, wording_of }
 import ./loss { all_losses }
 
 const tea_rats_sacks = Loss { cargo: :tea, cause: :rats, packing: :sacks }
@@ -60,12 +61,37 @@ expect Policy("except rats").flaw() == :nothing_before(0)
 expect Policy("food except").flaw() == :nothing_after(1)
 expect Policy("food except unless tins").flaw() == :nothing_after(1)
 
+fn parts_words(char: Char) -> Bool {
+  unicode.category(char) is :space_separator or "\t\r\n,.;".chars.has(char)
+}
+
+fn typed_words_of(policy: Policy) -> List<Str> {
+  List.filled_by(policy.word_count(), position => policy.typed_word(position))
+}
+
 test "any text can be read, and its tokens are its words" (text: Str, loss: Loss) {
   policy = Policy(text)
   _ = (policy.decide(loss), policy.flaw())
-  spaced = text.replace(",", " ").replace(".", " ").replace(";", " ")
-  expected = spaced.split_in(ascii_set(" \t\r\n")).filter(piece => not piece.is_empty())
-  expect List.filled_by(policy.word_count(), position => policy.typed_word(position)) == expected
+  expect typed_words_of(policy)
+    == unicode.split_where(text, parts_words).filter(piece => not piece.is_empty())
+}
+
+test "of all characters, just the spaces, tabs, line breaks and free marks part words" {
+  set_time_limit(120s)
+  for code in u32(0)..=0x10FFFF {
+    char = Char.of(code) else continue
+    expect Policy("a{char}b").word_count() == if parts_words(char) { 2 } else { 1 }
+  }
+}
+
+test "which spaces are between the words changes neither the count nor a decision" (
+  draft: List<(Word, u8)>,
+) {
+  plain = Policy(wording_of(draft.map(((word, _)) => word)))
+  spaced =
+    Policy(draft.map(((word, pick)) => "{word.spelling()}{spaces[pick % spaces.size]}").join(""))
+  expect typed_words_of(spaced) == typed_words_of(plain)
+  expect all_losses().all(loss => spaced.decide(loss) == plain.decide(loss))
 }
 
 // A plain model of the rules as the player is told them. It works on the text, with sets of losses.

@@ -2,9 +2,29 @@
 // purpose, so that one slip can't change both.
 part of policy
 
-// A gap is a space, a comma, a full stop, a semicolon or an end of the text.
+// A gap is a space of any kind, a tab, a line break, a comma, a full stop, a semicolon or an end of
+// the text.
 spec fn is_gap(text: [u8], at: Int) -> Bool {
-  at < 0 or at >= text.size or text[at] is ' ' | '\t' | '\r' | '\n' | ',' | '.' | ';'
+  at < 0
+    or at >= text.size
+    or text[at] is ' ' | '\t' | '\r' | '\n' | ',' | '.' | ';'
+    or wide_space_size(text, at) > 0
+    or wide_space_size(text, at - 1) > 1
+    or wide_space_size(text, at - 2) > 2
+}
+
+// How many bytes the space that starts here takes, if it's one of those beyond ASCII.
+spec fn wide_space_size(text: [u8], at: Int) -> Int {
+  if at < 0 or at >= text.size { return 0 }
+  match text[at..] {
+    [0xC2, 0xA0, ..] => 2               // U+00A0
+    [0xE1, 0x9A, 0x80, ..] => 3         // U+1680
+    [0xE2, 0x80, 0x80..=0x8A, ..] => 3  // U+2000 to U+200A
+    [0xE2, 0x80, 0xAF, ..] => 3         // U+202F
+    [0xE2, 0x81, 0x9F, ..] => 3         // U+205F
+    [0xE3, 0x80, 0x80, ..] => 3         // U+3000
+    else => 0
+  }
 }
 
 spec fn starts_word(text: [u8], at: Int) -> Bool { is_gap(text, at - 1) and not is_gap(text, at) }

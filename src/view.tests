@@ -1,6 +1,6 @@
 import ./campaign { levels }
 import ./game { Case }
-import ./helpers { Intention, wording_of }
+import ./helpers { Intention, spaces, wording_of }
 import ./level { Level }
 import ./loss { Cargo, Loss, all_losses }
 import ./policy { Policy, Verdict }
@@ -336,13 +336,39 @@ test "the rules name just the marks that are free" {
   }
 }
 
-test "a pasted no-break space parts two words" {
+// Opens the first level, and types or pastes the wording.
+fn player_with(wording: Text) -> Player {
   var player = Player()
   _ = player.press("\r")
-  player.act(:paste("food\u{A0}silk"))
-  expect player.press("").contains("2 of 2 words")
-    and player.press("").contains("Pay for food or silk.")
+  player.act(each(Action.text(wording), Action.paste(wording)))
+  player
+}
+
+test "any kind of space parts two words" {
+  var player = player_with("food{each(spaces)}silk")
+  screen = player.press("")
+  expect screen.contains("2 of 2 words") and screen.contains("Pay for food or silk.")
   expect player.press(season).contains("Watertight")
+}
+
+test "Tab finishes the word after any kind of space" {
+  space = each(spaces)
+  var player = player_with("food{space}sil")
+  _ = player.press("\t")
+  expect player.app.desk().policy.text == "food{space}silk "
+  expect player.press(season).contains("Watertight")
+}
+
+test "no kind of space saves a word, or costs one" {
+  var three = player_with("food\u{202F}silk\u{3000}tea"), blank = player_with("\u{A0}")
+  expect three.press("").contains("3 of 2 words") and three.press("\r").contains("Cut 1 word.")
+  expect blank.press("").contains("0 of 2 words")
+}
+
+test "a dash or a zero-width space makes one unknown word of two" {
+  var player = player_with(each("food-silk", "food\u{200B}silk"))
+  expect player.press("").contains("1 of 2 words")
+  expect player.press("\r").contains("isn't in the word list.")
 }
 
 test "the chart shows what the wording pays, and which losses it gets wrong" {

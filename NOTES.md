@@ -14,6 +14,7 @@ None.
 7. Until I win, the screens tell me about the intention only through the marks, the claims, the
    allowance and the hints that I took, apart from the level's own title, brief and advice.
 8. None of the twelve written levels can be won in fewer words than its allowance.
+9. Which kind of space I put between two words never changes the count or a decision.
 
 ## Other rules that a player would notice
 - Every cargo, lost to every cause, in every packing is a possible loss.
@@ -21,7 +22,10 @@ None.
   about every loss on the desk. While she works it may be none of these.
 - Nothing is saved between runs, for now, and every level is open from the start.
 - Every word counts toward the allowance, including `all`, `also`, `except` and `unless`. Capitals
-  don't matter, and commas, full stops and semicolons are only spaces.
+  don't matter.
+- Words are parted by any Unicode space separator (U+0020, U+00A0, U+1680, U+2000 to U+200A, U+202F,
+  U+205F and U+3000), typed or pasted, and by tabs, line breaks, commas, full stops and semicolons.
+  Nothing else parts them, not even a dash or a zero-width space.
 - An unknown word, or a joiner with no phrase on one side, is unreadable and keeps the fleet in
   port. While she types, an unknown word or an empty phrase has no effect on any decision.
 - Deciding words are never cut off at sea. If their sentence doesn't fit the line, they follow a

@@ -48,9 +48,10 @@ The proofs are about calls that return, so they don't rule out a panic.
 **Reading and deciding**
 - The policy that's judged, and that sails, is the text in the editor. What each key does to that
   text is only tested.
-- Each run of characters between spaces, commas, full stops and semicolons counts as one word, and
-  is the word in the list with that spelling, if there is one. The clauses hold just those known
-  words, in the order that they were typed.
+- Each run of characters between spaces of any kind, tabs, line breaks, commas, full stops and
+  semicolons counts as one word, and is the word in the list with that spelling, if there is one.
+  The clauses hold just those known words, in the order that they were typed. That the kinds of
+  space are just Unicode's space separators is only tested, on every character.
 - A wording is readable just when every word is known and every joiner stands between two terms.
 - A loss is paid just when some clause pays it and no later one refuses it. What each term covers
   is only tested, for every term and every loss.

@@ -42,23 +42,59 @@ pub fn Policy.new(text: Str) -> Policy {
   Policy { text, clauses: gather_clauses(tokens), tokens }
 }
 
-const separators = ascii_set(" \t\r\n,.;")
+// The spaces are those of Unicode's category Zs.
+fn is_separator(char: Char) -> Bool {
+  char is ' ' | '\u{A0}' | '\u{1680}' | '\u{2000}'..='\u{200A}' | '\u{202F}' | '\u{205F}'
+      | '\u{3000}'
+    or char is '\t' | '\r' | '\n' | ',' | '.' | ';'
+}
+
+// Returns where the run of separators, or of other characters, that starts at `from` ends.
+fn end_of_run(text: Str, from: Size, of_separators: Bool) -> Size {
+  proved require text.is_boundary(from)
+  claim from <= result and text.is_boundary(result)
+  claim every at in from..result { is_gap(text, at) == of_separators }
+  claim result == text.size or is_gap(text, result) != of_separators
+
+  var end = from
+  while text.bytes.decode_char(end) is some((char, size)) and is_separator(char) == of_separators {
+    invariant text.is_boundary(end)
+
+    proof is_whole_char(text, end)
+    end += size
+  }
+
+  proof is_whole_char(text, end)
+  end
+}
+
+// Text is valid UTF-8, so a run never stops at bytes that can't be decoded.
+proof fn is_whole_char(text: [u8], at: Int) {
+  require is_utf8(text), text.is_boundary(at)
+  claim if at < text.size {
+    utf8_whole(text, at) and text.is_boundary(at + utf8_width(text[at]))
+  }
+
+  utf8_chars_cut(text, at)
+  if at < text.size { utf8_rest(text[at..]) }
+}
 
 fn split_tokens(text: Str) -> List<Token> {
   claim are_tokens_of(text, result)
 
-  var tokens = List<Token>(), start = text.bytes.skip(0, separators)
+  var tokens = List<Token>(), start = end_of_run(text, 0, of_separators: true)
   proof no_word_starts(text, 0, start)
   while start < text.size {
-    invariant 0 <= start <= text.size and (start == text.size or starts_word(text, start))
+    invariant text.is_boundary(start) and (start == text.size or starts_word(text, start))
     invariant tokens.map(token => Int(token.start)) == word_starts(text, start)
     invariant every token in tokens { is_token_of(text, token) }
 
-    end = start + (text.bytes[start..].find_in(separators) else text.size - start)
+    end = end_of_run(text, start, of_separators: false)
     tokens.push(Token { start, end, word: words.look_up(text[start..end]) })
+    next = end_of_run(text, end, of_separators: true)
     prove word_starts(text, start + 1) == word_starts(text, start) + [start]
-    proof no_word_starts(text, start + 1, text.bytes.skip(end, separators))
-    start = text.bytes.skip(end, separators)
+    proof no_word_starts(text, start + 1, next)
+    start = next
   }
 
   tokens

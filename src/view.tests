@@ -526,9 +526,14 @@ test "every screen listens for each key that its last line offers" {
 
 // Starts a game of one level. Two of these open with the same losses if their intentions and first
 // impressions disagree about the same ones.
-fn player_against(intention: Str, first_impression: Str) -> Player {
-  level = Level("Title", "Brief", "Advice", Policy(intention), Policy(first_impression), 9)
-  Player { app: App([level], 1), session: ui.Session.new((80, 24), options.theme) }
+fn player_against(
+  intention: Str,
+  first_impression: Str,
+  allowance: Size = 9,
+  seed: Int = 1,
+) -> Player {
+  level = Level("Title", "Brief", "Advice", Policy(intention), Policy(first_impression), allowance)
+  Player { app: App([level], seed), session: ui.Session.new((80, 24), options.theme) }
 }
 
 // The wording "food" happens to bring the same claims from both of these.
@@ -595,6 +600,44 @@ test "any two intentions look the same, until the fleet sails or she takes a hin
     expect first.has_been_told_as_much(second)
     expect first.look().runs() == second.look().runs()
   }
+}
+
+// Two games that have told her the same, though their intentions differ.
+type Pair { first: Player, second: Player }
+
+// Returns the first pair of such games in which these keys happen to bring the same marks.
+fn pair_by_luck(one: Str, other: Str, first_impression: Str, allowance: Size, keys: Str) -> Pair {
+  for seed in 0..10_000 {
+    var first = player_against(one, first_impression, allowance, seed)
+    var second = player_against(other, first_impression, allowance, seed)
+    _ = (first.press(keys), second.press(keys))
+    if first.has_been_told_as_much(second) { return Pair { first, second } }
+  }
+
+  panic("no seed gives them the same marks")
+}
+
+// Presses the keys in both games, and expects the very same screen.
+fn Pair.press(edit self, keys: Str) {
+  @first.session.send_keys(keys)
+  @second.session.send_keys(keys)
+  (one, other) = (@first.look(), @second.look())
+  expect @first.has_been_told_as_much(@second)
+  expect one.runs() == other.runs() and one.cursor == other.cursor
+}
+
+// Goes from the desk to the chart, the rules and the list of levels, and back each time.
+fn Pair.look_around(edit self) {
+  for keys in ["", down, "=", "=", "?", "\r", escape, "\r"] { @press(keys) }
+}
+
+test "a hint doesn't show whether the larder's let-out is sealed or wooden" {
+  set_time_limit(120s)
+  start = "food except neglect"
+  var pair = pair_by_luck("{start} unless sealed", "{start} unless wooden", start, 5, "\r")
+  pair.press("!")
+  expect pair.first.press("").contains("Hint: cargo? except cause? unless packing?")
+  pair.look_around()
 }
 
 test "every screen can be drawn at any size" (columns: Cells, rows: Cells) {

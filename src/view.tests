@@ -1,3 +1,4 @@
+import random { Rng }
 import ./campaign { levels }
 import ./game { Case }
 import ./helpers { Intention, spaces, wording_of }
@@ -6,13 +7,14 @@ import ./loss { Cargo, Loss, all_losses }
 import ./policy { Policy, Verdict }
 import ./prose
 import ./voyage { Voyage }
-import ./words { vocabulary }
+import ./words { Word, vocabulary }
 
 const down = "\x1b[B"
 
 // These keys sail, skip the voyage and go ashore.
 const season = "\r\r\r"
 const escape = "\x1b"
+const erase_line = "\x15"
 
 type Player { app: App, session: ui.Session }
 
@@ -205,7 +207,7 @@ test "a long list of deciding words is shown whole at sea" {
   expect levels().all(level => level.allowance <= 9)
 }
 
-type Wording = List<words.Word> where it.size <= 9
+type Wording = List<Word> where it.size <= 9
 
 fn tells_ruling(screen: Str, policy: Policy, loss: Loss) -> Bool {
   reason = policy.quote(policy.deciding_words(loss))
@@ -237,7 +239,7 @@ test "the desk and the sea both show each verdict, with just its deciding words"
 // Opens the last written level, sails a season, and then replaces the wording.
 fn player_after_a_season(wording: Str, seed: Int) -> Player {
   var player = Player(seed: seed)
-  _ = player.press("{down.repeat(11)}\rluxury peril{season}\x15")
+  _ = player.press("{down.repeat(11)}\rluxury peril{season}{erase_line}")
   player.act(:paste(wording))
   expect player.app.desk().game.cases.size == 11 and player.app.desk().policy.text == wording
   player
@@ -423,7 +425,7 @@ table Gap    | typed: Str {
   line_break | "\n"
 }
 
-type Draft = List<(words.Word, Gap)> where it.size <= 30
+type Draft = List<(Word, Gap)> where it.size <= 30
 type Spare = Int where 0 <= it <= 4
 
 test "no draft hides itself, the word list or the chart" (
@@ -462,7 +464,7 @@ test "the wordiest policies that could sail are read back whole" {
 }
 
 type Action =
-  | word(words.Word)
+  | word(Word)
   | text(Text)
   | paste(Text)
   | key(tui.Key, tui.Mods)
@@ -637,6 +639,167 @@ test "a hint doesn't show whether the larder's let-out is sealed or wooden" {
   var pair = pair_by_luck("{start} unless sealed", "{start} unless wooden", start, 5, "\r")
   pair.press("!")
   expect pair.first.press("").contains("Hint: cargo? except cause? unless packing?")
+  pair.look_around()
+}
+
+// Looks around, and then drafts half a word and each intention, in the list and on the chart.
+fn Pair.explore(edit self, one: Policy, other: Policy) {
+  @look_around()
+  for draft in ["c", one.text, other.text] {
+    for keys in [draft[..], "=", "= rubbish\r"] { @press(keys) }
+    @press(erase_line)
+  }
+}
+
+// Watches the voyage that has just begun, to its end.
+fn Pair.watch(edit self) {
+  expect @first.app.screen is :at_sea(_)
+  @press("")
+  _ = (@first.watch(10), @second.watch(10))
+  @press("")
+  @press("\r")
+}
+
+// Returns a wording that's wrong about just these losses, so that they're the season's claims.
+fn wrong_about(losses: [Loss], intention: Policy) -> Text {
+  clauses = losses.map(loss => {
+    joiner = if intention.decide(loss) is :pay { "except" } else { "also" }
+    " {joiner} {loss.cargo.name} {loss.cause.name} {loss.packing.name}"
+  })
+
+  intention.text + clauses.join("")
+}
+
+// Brings the same claims in both games, however unlike the intentions are. That takes a different
+// wording in each, which is erased as she goes ashore.
+fn Pair.sail(edit self, one: Policy, other: Policy, edit rng: Rng) {
+  known = @first.app.desk().game.cases.map(case => case.loss)
+  agreed =
+    all_losses().filter(loss => one.decide(loss) == other.decide(loss) and not known.has(loss))
+  if agreed.is_empty() { return }
+  claims = rng.sample(agreed, min(rng.between(1, 3), agreed.size))
+  _ = @first.press("{wrong_about(claims, one)}\r")
+  _ = @second.press("{wrong_about(claims, other)}\r")
+  @watch()
+  @press("\r{erase_line}")
+}
+
+fn Pair.would_get_the_same_hint(self) -> Bool {
+  var one = copy @first.app.desk().game, other = copy @second.app.desk().game
+  one.take_hint()
+  other.take_hint()
+  one.glimpses() == other.glimpses()
+}
+
+type Step = hint | season
+
+// Takes these steps against both intentions, and compares the screens after each. It leaves out any
+// hint that would tell them apart. Returns the game that's left.
+fn play_both(one: Policy, other: Policy, steps: [Step], seed: Int) -> Game {
+  allowance = 9 + 3 * 4  // This leaves room for the clauses of `wrong_about`.
+  var rng = random.new(seed)
+  var pair = Pair {
+    first: player_against(one.text, other.text, allowance, seed),
+    second: player_against(other.text, one.text, allowance, seed),
+  }
+
+  pair.press("\r")
+  pair.explore(one, other)
+  for step in steps {
+    match step {
+      :hint => if pair.would_get_the_same_hint() { pair.press("!") } else { continue }
+      :season => pair.sail(one, other, edit rng)
+    }
+
+    pair.explore(one, other)
+  }
+
+  pair.first.app.desk().game
+}
+
+// Returns the intention with other terms of the same kinds from this word on, so that the hints
+// before those are the same.
+fn changed_from(intention: Policy, position: Int, edit rng: Rng) -> Policy {
+  var changed = intention.known_words()
+  for edit word in changed[position..] {
+    :term(term) = word else continue
+    others =
+      vocabulary.filter(other => other is :term(it) and it != term and it.kind() == term.kind())
+    if rng.choice(others) is some(other) { word = other }
+  }
+
+  Policy(wording_of(changed))
+}
+
+type Steps = List<Step> where it.size <= 5
+
+test "any two intentions look the same after seasons that bring the same claims" (
+  one: Intention,
+  other: Intention,
+  steps: Steps,
+  seed: Int,
+) {
+  set_time_limit(120s)
+  _ = play_both(Policy(one.text()), Policy(other.text()), [Step.season] + steps, seed)
+}
+
+test "two intentions with one outline look the same after hints and seasons in any order" (
+  drawn: Intention,
+  steps: Steps,
+  seed: Int,
+) {
+  set_time_limit(120s)
+  var rng = random.new(seed)
+  one = Policy(drawn.text())
+  other = changed_from(one, rng.below(one.word_count()), edit rng)
+  expect play_both(one, other, [Step.hint] + steps, seed).hints > 0
+}
+
+test "no term of a written level shows before its hint does" {
+  set_time_limit(120s)
+  var rng = random.new(1), hints = List<Step>()
+  one = each(levels()).intention()
+  for position, word in one.known_words() {
+    if word is :joiner(_) | :term(:everything) { continue }
+    hints.push(:hint)
+    game = play_both(one, changed_from(one, position, edit rng), hints + [Step.season], 1)
+    expect game.hints == hints.size and game.seasons == 1
+  }
+}
+
+test "no term of a written level shows as the seasons go by" {
+  set_time_limit(120s)
+  var rng = random.new(1)
+  one = each(levels()).intention()
+  game = play_both(one, changed_from(one, 0, edit rng), List.filled(4, Step.season), 1)
+  expect game.seasons == 4
+}
+
+test "no word of the vocabulary shows after a season or a hint" {
+  set_time_limit(120s)
+  var rng = random.new(1)
+
+  // Burnt tea is paid already, so the last word changes no decision, and so no claim.
+  one = Policy("all except rats also tea fire unless {each(vocabulary).spelling()}")
+  if one.flaw() is not none { return }
+  other = changed_from(one, one.word_count() - 1, edit rng)
+  var pair = Pair {
+    first: player_against(one.text, "all"),
+    second: player_against(other.text, "all"),
+  }
+
+  for keys in [each("\r", "\r!"), "all\r"] { pair.press(keys) }
+  pair.watch()
+  pair.press("\r")
+  pair.look_around()
+}
+
+test "a season doesn't show how many more losses the wording gets wrong" {
+  set_time_limit(120s)
+  (three, four) = ("food also silk fire unless sealed", "food also silk fire unless kegs")
+  var pair = pair_by_luck(three, four, "food", 9, "\rfood\r")
+  pair.watch()
+  pair.press("\r")
   pair.look_around()
 }
 

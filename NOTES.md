@@ -12,7 +12,8 @@ None.
 5. A season that I don't win brings claims that I haven't seen, and my wording got each one wrong.
 6. I can't sail, or win, with more words than the allowance.
 7. Until I win, the screens tell me about the intention only through the marks, the claims, the
-   allowance and the hints that I took, apart from the level's own title, brief and advice.
+   allowance and the hints that I took, apart from the level's own title, brief and advice. So two
+   intentions that have given me the same of those look the same on every screen.
 8. None of the twelve written levels can be won in fewer words than its allowance.
 9. Which kind of space I put between two words never changes the count or a decision.
 

@@ -6,3 +6,5 @@ limits src/main.stet
   // The claims in main don't see the calls that work out a constant, but these lines do.
   only src/game, src/evidence may use src/level.Level.intention, src/level.Level.first_impression
   only src/main may use src/campaign.levels
+  // A second reader of a Hidden would get past the claims in main.
+  nobody may use src/hidden.stet except src/hidden.Hidden.of, src/hidden.Hidden.open

@@ -48,7 +48,8 @@ pub spec fn Game.is_won_by(self, policy: Policy) -> Bool {
 }
 
 pub fn Game.new(take level: Level, seed: Int) -> Game {
-  claim identical(result.level, old level)
+  // Nothing is worked out from the intention but the opening losses, and the chance that they used.
+  claim identical(result, Game { level: old level, rng: result.rng, cases: result.cases })
   claim result.cases.size <= 8 and result.seasons == 0 and result.hints == 0 and not result.is_won
 
   var rng = random.new(seed)

@@ -26,6 +26,16 @@ pub fn Level.new(
   require intention.flaw() is none, intention.word_count() <= allowance
   claim result.intention() == old intention and result.allowance == allowance
 
+  // No other field is worked out from the two wordings.
+  claim identical(result, Level {
+    title: old title,
+    brief: old brief,
+    advice: old advice,
+    allowance,
+    intended: result.intended,
+    simplified: result.simplified,
+  })
+
   Level {
     title,
     brief,

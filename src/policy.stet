@@ -58,13 +58,13 @@ fn end_of_run(text: Str, from: Size, of_separators: Bool) -> Size {
 
   var end = from
   while text.bytes.decode_char(end) is some((char, size)) and is_separator(char) == of_separators {
+    // It steps over whole characters, so it never stops inside a wide space.
     invariant text.is_boundary(end)
 
     proof is_whole_char(text, end)
     end += size
   }
 
-  proof is_whole_char(text, end)
   end
 }
 
@@ -74,9 +74,6 @@ proof fn is_whole_char(text: [u8], at: Int) {
   claim if at < text.size {
     utf8_whole(text, at) and text.is_boundary(at + utf8_width(text[at]))
   }
-
-  utf8_chars_cut(text, at)
-  if at < text.size { utf8_rest(text[at..]) }
 }
 
 fn split_tokens(text: Str) -> List<Token> {

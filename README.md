@@ -80,16 +80,16 @@ The proofs are about calls that return, so they don't rule out a panic.
   to sail, to give hints, and to show it once the level is won. The compiler checks that list, and
   refuses a call of any second reader that's added to src/hidden.stet. It wouldn't notice a read
   that isn't a call, such as `==` or a field that's been made public.
-- Making a level or opening its game stores nothing else about the intention in either of them,
-  beyond how far choosing the opening losses moved the game's random numbers.
+- A new level keeps its intention only in hiding. A new game holds nothing else that depends on it
+  but the opening losses, and the state of the random numbers that chose them.
 - A hint is taken only after `!`, and the fleet sails only after Enter. Drawing a screen takes at
   most one of each, and the open desk counts it, so no screen can try a wording on the quiet.
 - Hints are true, and show nothing but the outline and one more term for each hint after the first.
 - That two intentions with the same marks, claims, allowance and hints draw the very same screens is
-  only tested, so a leak by such a read, or by those random numbers, is left to the tests. They
-  compare the desk, the chart, the rules, the sea and the list of levels at 80 by 24, after each
-  hint and each of up to six seasons. They try generated pairs, each term of each written level, and
-  each term of the vocabulary. A level's title, brief and advice are clues on purpose.
+  only tested. So a leak by a read that isn't a call, or by those random numbers, is left to tests
+  that compare the desk, the chart, the rules, the sea and the list of levels at 80 by 24, after
+  each hint and each of up to six seasons. They try generated pairs, each term of each written
+  level, and each term of the vocabulary. A level's title, brief and advice are clues on purpose.
 
 Also only tested: all that's drawn, the other keys, that no word of an intention can be struck out,
 that no written level has a shorter winner (by a search of every shorter wording), and how

@@ -42,11 +42,14 @@ pub fn Policy.new(text: Str) -> Policy {
   Policy { text, clauses: gather_clauses(tokens), tokens }
 }
 
-// The spaces are those of Unicode's category Zs.
 fn is_separator(char: Char) -> Bool {
-  char is ' ' | '\u{A0}' | '\u{1680}' | '\u{2000}'..='\u{200A}' | '\u{202F}' | '\u{205F}'
-      | '\u{3000}'
-    or char is '\t' | '\r' | '\n' | ',' | '.' | ';'
+  is_space(char) or char is '\t' | '\r' | '\n' | ',' | '.' | ';'
+}
+
+// These are Unicode's space separators, which are its category Zs.
+fn is_space(char: Char) -> Bool {
+  char is ' ' | '\u{A0}' | '\u{1680}' | '\u{202F}' | '\u{205F}' | '\u{3000}'
+    or char is '\u{2000}'..='\u{200A}'
 }
 
 // Returns where the run of separators, or of other characters, that starts at `from` ends.

@@ -1,7 +1,9 @@
 # Notes
 
 ## Open questions about the spec
-None.
+- Is a full disk "nowhere to save" if there's a career already? The ticket's eighth case has a next
+  run with no word of room being made, so for now that career opens, and says "Not saved". A new
+  career on a full disk doesn't start, and nor does any career in a folder that can't be written.
 
 ## Rules that must always hold
 1. A claim is decided by what I wrote and nothing else, and I'm shown the words that decided it.
@@ -16,12 +18,18 @@ None.
    intentions that have given me the same of those look the same on every screen.
 8. None of the twelve written levels can be won in fewer words than its allowance.
 9. Which kind of space I put between two words never changes the count or a decision.
+10. Stopping and starting, however it happens, never changes an intention or takes back a mark,
+    hint, season or win that I've seen, unless the screen said "Not saved".
+11. A record never gets worse, and its wording really wins its level.
+12. The game never writes over a save that it couldn't read, or that another copy has open.
+13. A desk is only ever cleared by `r` on the screen of its win.
+14. A text editor doesn't show me an unwon intention in words.
 
 ## Other rules that a player would notice
 - Every cargo, lost to every cause, in every packing is a possible loss.
 - The fleet sails only under a mended policy: one that's readable, inside the allowance, and right
   about every loss on the desk. While she works it may be none of these.
-- Nothing is saved between runs, for now, and every level is open from the start.
+- Every level is open from the start.
 - Every word counts toward the allowance, including `all`, `also`, `except` and `unless`. Capitals
   don't matter.
 - Words are parted by any Unicode space separator (U+0020, U+00A0, U+1680, U+2000 to U+200A, U+202F,
@@ -37,8 +45,17 @@ None.
 - A level opens with four losses to pay and four to refuse. They also fit a simpler, wrong wording.
 - A season brings three claims, or all that there are if that's fewer. They show different mistakes
   where they can.
-- The losses and the commissions are drawn afresh in each run. The twelve intentions stay the same.
+- The losses and the commissions are drawn afresh for each career. The twelve intentions stay the same.
 - The first hint shows the outline of the firm's wording, and each later one fills in a word. Hints
   cost nothing, but the result counts them beside the seasons.
-- The firm's wording is shown in full after a win, and that level can't be replayed in the same run.
+- The firm's wording is shown in full after a win. A replay's desk doesn't show it, or the record.
 - Leaving a level keeps its desk as it was. Winning the last commission adds another.
+- Moving through the list doesn't open a level, so it doesn't change which is chosen in the next run.
+- Opening a level and starting a replay are saved at once, and showing the rules counts as leaving
+  the desk. Stopping with nothing left to save can't fail.
+- A save is damaged if its checksum is wrong, or if it holds what play couldn't have led to: an
+  intention that's unreadable or isn't the allowance's length, a wrong or repeated mark, too many or
+  too few losses for the seasons, more hints than there are, a win or a record that isn't one, or
+  commissions that weren't won in turn.
+- If the save's folder is removed or moved during play, that copy says "Not saved", and doesn't make
+  it again. An empty `XDG_STATE_HOME` counts as not set.

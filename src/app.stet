@@ -20,7 +20,7 @@ pub type App {
 }
   claim @current < @desks.size
   // There's always another level to play.
-  claim not @desks[@desks.size - 1].game.is_won
+  claim not @desks[@desks.size - 1].has_been_won()
   // The screen that shows the firm's wording is only for a level that's won.
   claim if @screen is :victory { @desks[@current].game.is_won }
   // What the firm is said to think of a loss at sea is what it intends.
@@ -29,10 +29,10 @@ pub type App {
   }
   claim every method { @carries_on(old self) }
 
-// Every level keeps its place, its intention, its marks and its win.
+// Every level keeps its place, its intention, its marks, its win and its record.
 pub spec fn App.carries_on(self, earlier: App) -> Bool {
   earlier.desks.size <= @desks.size
-    and every at, desk in earlier.desks { @desks[at].game.carries_on(desk.game) }
+    and every at, desk in earlier.desks { @desks[at].carries_on(desk) }
 }
 
 pub fn App.new(campaign: [Level], seed: Int) -> App {
@@ -60,8 +60,8 @@ pub fn App.edit_wording(edit self, event: tui.Event) -> Bool {
 
 pub fn App.complete_word(edit self) { @desks[@current].complete_word() }
 pub fn App.take_hint(edit self) { @desks[@current].take_hint() }
-pub fn App.select_case(edit self, at: Size) { @desks[@current].selected = at }
-pub fn App.toggle_chart(edit self) { @desks[@current].shows_chart = not @desk().shows_chart }
+pub fn App.select_case(edit self, at: Size) { @desks[@current].select_case(at) }
+pub fn App.toggle_chart(edit self) { @desks[@current].toggle_chart() }
 
 // Only the menu can move the selection, since every other screen is about the level that's open.
 pub fn App.select_level(edit self, at: Size) {

@@ -1,8 +1,9 @@
-// The underwriter's desk: a game, the wording that she's drafting, and the loss that she's looking
-// at.
+// The underwriter's desk: a game, the wording that she's drafting, the loss that she's looking at,
+// and her record in this level.
 import extra/tui { Editor }
 import ./game { Case, Game, Objection, Outcome }
 import ./policy { Policy }
+import ./record { Record }
 import ./words { vocabulary }
 
 pub type Desk {
@@ -10,10 +11,12 @@ pub type Desk {
   pub readonly editor: Editor,
   pub readonly policy: Policy,
   // A position in `sorted_cases`.
-  pub selected: Size = 0,
-  pub shows_chart: Bool = false,
+  pub readonly selected: Size = 0,
+  pub readonly shows_chart: Bool = false,
   // Why the fleet was last held back, until the wording changes.
   pub readonly objection: Objection? = none,
+  // None until the level is first won.
+  pub readonly record: Record? = none,
 }
   // The policy that's judged and that sails is the text in the editor, and nothing else.
   claim @policy.text == @editor.before_cursor + @editor.after_cursor
@@ -21,13 +24,27 @@ pub type Desk {
   claim @objection is none or @objection == @game.objection(@policy)
   // The wording that's shown after a win is one that wins.
   claim if @game.is_won { @game.is_won_by(@policy) }
-  claim every method { @game.carries_on(old @game) }
+  // A record's wording really wins its level.
+  claim if @record is some(record) { @game.is_won_by(record.shortest) }
+  // No win is left out of the record.
+  claim if @game.is_won {
+    @record is some(record) and record.shortest.word_count() <= @policy.word_count()
+  }
+  claim every method { @carries_on(old self) }
+
+// The game carries on, and the record gets no worse.
+pub spec fn Desk.carries_on(self, earlier: Desk) -> Bool {
+  @game.carries_on(earlier.game)
+    and (earlier.record is not some(had) or (@record is some(has) and has.is_no_worse_than(had)))
+}
 
 pub fn Desk.new(take game: Game) -> Desk {
   proved require not game.is_won
 
   Desk { game, editor: Editor([]), policy: Policy("") }
 }
+
+pub fn Desk.has_been_won(self) -> Bool { @record is not none }
 
 // Losses to pay come first, and like stays beside like, so that patterns stand out.
 pub fn Desk.sorted_cases(self) -> List<Case> {
@@ -37,6 +54,10 @@ pub fn Desk.sorted_cases(self) -> List<Case> {
 }
 
 pub fn Desk.selected_case(self) -> Case? { @sorted_cases().get(@selected) }
+
+pub fn Desk.select_case(edit self, at: Size) { @selected = at }
+
+pub fn Desk.toggle_chart(edit self) { @shows_chart = not @shows_chart }
 
 // Returns false if the event isn't one that edits a line, or if the level is won.
 pub fn Desk.edit_wording(edit self, event: tui.Event) -> Bool {
@@ -93,7 +114,17 @@ pub fn Desk.sail(edit self) -> Outcome {
   claim @game.is_won == (result is :won)
   claim identical(@editor, old @editor)
 
+  // Only a win changes the record, and the first one sets it.
+  claim if result is not :won { @record == old @record }
+  claim if result is :won and old @record is none {
+    @record == Record { seasons: @game.seasons, hints: @game.hints, shortest: @policy }
+  }
+
   outcome = @game.sail(@policy)
+  if outcome is :won and @record is none {
+    @record = Record { seasons: @game.seasons, hints: @game.hints, shortest: @policy }
+  }
+
   @objection = if outcome is :held_back(objection) { objection } else { none }
   if @sorted_cases().find_where(case => not case.is_settled_by(@policy)) is some(at) {
     @selected = at

@@ -1,5 +1,4 @@
 // Puts policies, losses and results into English.
-import ./game { Game }
 import ./loss { Cargo, Cause, Loss, Packing }
 import ./policy { Phrase, Policy, Verdict }
 import ./words { Kind, Term }
@@ -90,9 +89,9 @@ pub table remark(decision: Verdict, mark: Verdict) -> Str {
   _       | _       => "The firm agrees."
 }
 
-pub fn effort(game: Game) -> Text {
-  help = if game.hints == 0 { "unaided" } else { "with {game.hints.with_noun("hint", "hints")}" }
-  "{game.seasons.with_noun("season", "seasons")}, {help}"
+pub fn effort(seasons: Int, hints: Size) -> Text {
+  help = if hints == 0 { "unaided" } else { "with {hints.with_noun("hint", "hints")}" }
+  "{seasons.with_noun("season", "seasons")}, {help}"
 }
 
 const ships: List<Text> = [

@@ -6,24 +6,30 @@ import ./desk { Desk }
 import ./ink { faint, good, run, word_run }
 import ./policy { Policy }
 import ./prose
+import ./record { Record }
 
 pub fn show(desk: Desk) {
   intention = desk.game.revealed_intention() else panic("only a level that's won has this screen")
-  ink.title_bar(desk.game.title(), "Won in {prose.effort(desk.game)}")
+  record = desk.record else panic("a level that's won has a record")
+  ink.title_bar(desk.game.title(), "Won in {prose.effort(desk.game.seasons, desk.game.hints)}")
   ui.column(padding: (1, 0), () => {
-    ui.label("")
     ui.text(
       "Watertight. Your policy settles every possible loss just as the firm would.",
       style: Style { ..good, bold: true },
     )
-    ui.label("")
     wording("Your wording", desk.policy)
     wording("The firm's own wording", intention)
+    wording(record_heading(record), record.shortest)
     ui.label("")
     ui.column(height: :fill, () => chart.show(desk.policy, []))
     chart.legend()
     ink.key_line([("Enter", "next level"), ("Esc", "levels")])
   })
+}
+
+fn record_heading(record: Record) -> Text {
+  length = record.shortest.word_count().with_noun("word", "words")
+  "Your record: first won in {prose.effort(record.seasons, record.hints)}, and at best in {length}"
 }
 
 fn wording(title: Str, policy: Policy) {

@@ -538,6 +538,30 @@ fn player_against(
   Player { app: App([level], seed), session: ui.Session.new((80, 24), options.theme) }
 }
 
+// "food luxury also crates" wins this too, with a word to spare.
+const loose_intention = "food also crates also luxury"
+
+fn player_of_loose_level() -> Player { player_against(loose_intention, "food also crates", 5) }
+
+// Returns the row of the list that has this title.
+fn row_of(screen: Str, title: Str) -> Text {
+  on_one_line(screen.lines().first_where(line => line.contains(title)) else panic("it has no row"))
+}
+
+test "a win's screen shows the record, and the whole chart" {
+  won = screen_after("!food{season} silk{season}")
+  expect on_one_line(won)
+    .contains("Your record: first won in 2 seasons, with 1 hint, and at best in 2 words food silk")
+  expect not won.contains("…") and won.count("■") == 160 + 1
+}
+
+test "the list has a star just for a wording that's under the allowance" {
+  (wording, star) = each((loose_intention, ""), ("food, luxury also crates", " ★ 4"))
+  var player = player_of_loose_level()
+  _ = player.press("\r{wording}{season}")
+  expect row_of(player.press(escape), "Title").ends_with("5 words ✓ won in 1 season, unaided{star}")
+}
+
 // The wording "food" happens to bring the same claims from both of these.
 fn twins() -> (Player, Player) {
   (

@@ -29,7 +29,7 @@ pub type App {
   }
   claim every method { @carries_on(old self) }
 
-// Every level keeps its place, its intention, its marks, its win and its record.
+// Every level keeps its place, its intention and its record, and its marks until it's won.
 pub spec fn App.carries_on(self, earlier: App) -> Bool {
   earlier.desks.size <= @desks.size
     and every at, desk in earlier.desks { @desks[at].carries_on(desk) }
@@ -100,6 +100,10 @@ pub fn App.sail(edit self) {
       and @desk().game.cases == (old self).desk().game.cases + voyage.incidents
   }
 
+  // Only the first win of the last level adds a commission.
+  claim @desks.size
+    == old @desks.size + Int(@desk().game.is_won and @current == old @desks.size - 1)
+
   match @desks[@current].sail() {
     :held_back(_) => {}
     :claims(claims) => @screen = :at_sea(Voyage.with_claims(claims))
@@ -121,10 +125,20 @@ pub fn App.hurry_voyage(edit self) {
   @open_level()
 }
 
-// Opens the next level that hasn't been won.
-pub fn App.move_on(edit self) {
-  claim @current >= old @current and not @desk().game.is_won and @screen is :desk
+// Starts the level again, if this is the screen of its win.
+pub fn App.replay(edit self) {
+  claim @desks.size == old @desks.size
 
-  while @desks[@current].game.is_won { @current += 1 }
+  if @screen is not :victory { return }
+  @desks[@current].replay(@rng.below(Int.max_value()))
+  @screen = :desk
+}
+
+// Opens the next level that has never been won.
+pub fn App.move_on(edit self) {
+  claim @current >= old @current and not @desk().has_been_won() and @screen is :desk
+  claim every at in old @current..@current { @desks[at].has_been_won() }
+
+  while @desks[@current].has_been_won() { @current += 1 }
   @screen = :desk
 }

@@ -32,9 +32,10 @@ pub type Desk {
   }
   claim every method { @carries_on(old self) }
 
-// The game carries on, and the record gets no worse.
+// It's the same level, the record is no worse, and only a game that was won has been cleared.
 pub spec fn Desk.carries_on(self, earlier: Desk) -> Bool {
-  @game.carries_on(earlier.game)
+  @game.has_level_of(earlier.game)
+    and (@game.carries_on(earlier.game) or earlier.game.is_won)
     and (earlier.record is not some(had) or (@record is some(has) and has.is_no_worse_than(had)))
 }
 
@@ -120,15 +121,36 @@ pub fn Desk.sail(edit self) -> Outcome {
     @record == Record { seasons: @game.seasons, hints: @game.hints, shortest: @policy }
   }
 
-  outcome = @game.sail(@policy)
-  if outcome is :won and @record is none {
-    @record = Record { seasons: @game.seasons, hints: @game.hints, shortest: @policy }
+  // A later win replaces the record's wording just if it's shorter.
+  claim if result is :won and old @record is some(had) {
+    is_shorter = @policy.word_count() < had.shortest.word_count()
+    @record == Record { ..had, shortest: if is_shorter { @policy } else { had.shortest } }
   }
 
+  outcome = @game.sail(@policy)
+  if outcome is :won { @record = record_after_win(@record, @game, @policy) }
   @objection = if outcome is :held_back(objection) { objection } else { none }
   if @sorted_cases().find_where(case => not case.is_settled_by(@policy)) is some(at) {
     @selected = at
   }
 
   outcome
+}
+
+fn record_after_win(record: Record?, game: Game, policy: Policy) -> Record {
+  had = record else return Record { seasons: game.seasons, hints: game.hints, shortest: policy }
+  if policy.word_count() < had.shortest.word_count() {
+    Record { ..had, shortest: policy }
+  } else {
+    had
+  }
+}
+
+// Clears the desk of all but the level and the record.
+pub fn Desk.replay(edit self, seed: Int) {
+  proved require @game.is_won
+  claim @game.seasons == 0 and @game.hints == 0 and not @game.is_won and @policy.text == ""
+  claim @record == old @record
+
+  self = Desk { ..Desk(@game.replayed(seed)), record: @record }
 }

@@ -32,12 +32,14 @@ pub type Game {
 
 // It's the same level, and no mark, hint, season or win has been taken back.
 pub spec fn Game.carries_on(self, earlier: Game) -> Bool {
-  identical(@level, earlier.level)
+  @has_level_of(earlier)
     and earlier.cases.is_prefix_of(@cases)
     and @hints >= earlier.hints
     and @seasons >= earlier.seasons
     and (@is_won or not earlier.is_won)
 }
+
+pub spec fn Game.has_level_of(self, other: Game) -> Bool { identical(@level, other.level) }
 
 pub spec fn Game.intends(self, loss: Loss) -> Verdict { @level.intention().decide(loss) }
 
@@ -56,6 +58,17 @@ pub fn Game.new(take level: Level, seed: Int) -> Game {
   losses = evidence.past_losses(level, edit rng)
   cases = marked(losses, level.intention())
   Game { level, rng, cases }
+}
+
+// Before a win, fresh opening losses would be a way to sound out the firm.
+pub fn Game.replayed(self, seed: Int) -> Game {
+  proved require @is_won
+  claim result.has_level_of(self)
+    and result.seasons == 0
+    and result.hints == 0
+    and not result.is_won
+
+  Game(copy @level, seed)
 }
 
 pub fn marked(losses: [Loss], intention: Policy) -> List<Case> {

@@ -23,7 +23,7 @@ pub fn show(desk: Desk) {
     ui.label("")
     ui.column(height: :fill, () => chart.show(desk.policy, []))
     chart.legend()
-    ink.key_line([("Enter", "next level"), ("Esc", "levels")])
+    ink.key_line([("Enter", "next level"), ("r", "play again"), ("Esc", "levels")])
   })
 }
 

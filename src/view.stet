@@ -20,15 +20,16 @@ const min_columns = 80
 const min_rows = 24
 
 pub fn show(edit app: App) {
-  // No screen or key replaces a level, or takes back a mark or a win.
+  // No screen or key replaces a level, or spoils a record. Only `r` clears a desk, after its win.
   claim app.carries_on(old app)
+  claim before Game.replayed(_, _) { ui.is_pressed(key: :char('r')) returned true }
 
   // Nor can a screen sound out the firm on the quiet, even with a copy of the game.
   claim before Game.take_hint(_) { ui.is_pressed(key: :char('!')) returned true }
   claim before Game.sail(_, _) { ui.is_pressed(key: :enter) returned true }
   claim never uses Game.take_hint except [show_screen]
   claim never uses Game.sail except [show_screen]
-  claim never uses Game.new except [App.sail]
+  claim never uses Game.new except [App.sail, Game.replayed]
 
   ui.with_size((columns, rows) => {
     show_screen(edit app)
@@ -69,6 +70,7 @@ fn show_screen(edit app: App) {
     :victory => {
       victory_view.show(app.desk())
       if ui.is_pressed(:enter) { app.move_on() }
+      if ui.is_pressed(:char('r')) { app.replay() }
       if ui.is_pressed(:escape) { app.open_menu() }
     }
   }

@@ -562,6 +562,59 @@ test "the list has a star just for a wording that's under the allowance" {
   expect row_of(player.press(escape), "Title").ends_with("5 words ✓ won in 1 season, unaided{star}")
 }
 
+test "r starts a won level again, and the first win stands" {
+  var player = Player()
+  _ = player.press("\rfood{season} silk{season}")
+  opening = copy player.app.desk().game.cases[..8]
+  desk = player.press("r")
+  expect desk.contains("Season 1")
+    and desk.contains("0 of 2 words")
+    and desk.contains(" of 8 right")
+  expect not desk.contains("Hint") and player.app.desk().game.cases != opening
+
+  list = player.press("!{escape}")
+  expect list.contains("1 level won") and list.contains("won in 2 seasons, unaided")
+  expect player.press("\r").contains("Hint: cargo? cargo?")
+  won = on_one_line(player.press("silk food{season}"))
+  expect won.contains("Won in 1 season, with 1 hint") and won.contains("Your wording silk food")
+  expect won.contains("first won in 2 seasons, unaided, and at best in 2 words food silk")
+  expect not player.press(escape).contains("★") and player.app.desks.size == 13
+}
+
+test "r clears a desk only from the screen of its win" {
+  var player = Player()
+  _ = player.press(each("\r", "\rfood silk{season}r"))
+  expect player.press("food\rr\rr\r?r\r{escape}").contains("The Senior Partner")
+  _ = player.press("r\rr")
+  expect player.app.desk().policy.text == "foodr" and player.app.desk().game.cases.size == 11
+}
+
+test "a replay can only shorten the record's wording" {
+  var player = player_of_loose_level()
+  _ = player.press("\r{loose_intention}{season}")
+  for wording in ["food luxury also crates", "crates also luxury food", loose_intention] {
+    won = on_one_line(player.press("r!{wording}{season}"))
+    expect won.contains("Your wording {wording} The")
+    expect won.contains("at best in 4 words food luxury also crates")
+    expect row_of(player.press(escape), "Title").ends_with("won in 1 season, unaided ★ 4")
+    _ = player.press("\r")
+  }
+}
+
+test "the next level is one that was never won, even if another is being replayed" {
+  var player = Player()
+  _ = player.press("{down}\rcloth water mould{season}r{escape}")
+  expect player.press("\x1b[A\rfood silk{season}\r").contains(levels()[2].brief)
+}
+
+test "winning a commission again adds no other" {
+  var player = Player()
+  hinted = player.press("{down.repeat(levels().size)}\r{"!".repeat(9)}")
+  wording = hinted.lines()[1].trim_prefix(" Hint: ")
+  expect player.press("{wording}{season}r{wording}{season}").contains("Won in 1 season, unaided")
+  expect player.app.desks.size == 14 and player.press("\r").contains("Commission No. 2")
+}
+
 // The wording "food" happens to bring the same claims from both of these.
 fn twins() -> (Player, Player) {
   (

@@ -5,6 +5,7 @@ import ./desk { Desk }
 import ./game { Game }
 import ./level { Level }
 import ./market
+import ./saved { SavedCareer }
 import ./voyage { Voyage }
 
 pub type Screen = menu | desk | rules | at_sea(Voyage) | victory
@@ -15,10 +16,12 @@ pub type App {
   // The desk that's open, or selected in the menu.
   pub readonly current: Size = 0,
   pub readonly screen: Screen = :menu,
+  // The desk that will be selected in the next run.
+  pub readonly last_opened: Size = 0,
   campaign_size: Size,
   rng: Rng,
 }
-  claim @current < @desks.size
+  claim @current < @desks.size and @last_opened < @desks.size
   // There's always another level to play.
   claim not @desks[@desks.size - 1].has_been_won()
   // The screen that shows the firm's wording is only for a level that's won.
@@ -75,6 +78,7 @@ pub fn App.open_menu(edit self) { @screen = :menu }
 pub fn App.open_rules(edit self) { @screen = :rules }
 
 pub fn App.open_level(edit self) {
+  @last_opened = @current
   @screen = if @desks[@current].game.is_won { :victory } else { :desk }
 }
 
@@ -140,5 +144,40 @@ pub fn App.move_on(edit self) {
   claim every at in old @current..@current { @desks[at].has_been_won() }
 
   while @desks[@current].has_been_won() { @current += 1 }
-  @screen = :desk
+  @open_level()
+}
+
+pub spec fn App.is_saved_as(self, saved: SavedCareer) -> Bool {
+  saved.last_opened == @last_opened
+    and saved.campaign_size == @campaign_size
+    and saved.desks.size == @desks.size
+    and every at, desk in @desks { desk.is_saved_as(saved.desks[at]) }
+}
+
+pub fn App.saved(self) -> SavedCareer {
+  claim @is_saved_as(result)
+
+  desks = @desks.map(desk => desk.saved())
+  SavedCareer { desks, campaign_size: @campaign_size, last_opened: @last_opened }
+}
+
+// Returns none if play couldn't have led to this career.
+pub fn App.restored(saved: SavedCareer, seed: Int) -> App? {
+  claim if result is some(app) {
+    app.is_saved_as(saved) and app.screen is :menu and app.current == saved.last_opened
+  }
+
+  var rng = random.new(seed), desks = List<Desk>()
+  for desk in saved.desks {
+    desks.push(try Desk.restored(desk, rng.below(Int.max_value())))
+  }
+
+  (campaign_size, last_opened) = (saved.campaign_size, saved.last_opened)
+  if campaign_size >= desks.size or last_opened >= desks.size { return none }
+
+  // Each commission came from winning the one before it.
+  newest = desks.size - 1
+  if desks[newest].has_been_won() { return none }
+  if not desks[campaign_size..newest].all(desk => desk.has_been_won()) { return none }
+  App { desks, current: last_opened, last_opened, campaign_size, rng }
 }

@@ -4,6 +4,7 @@ import extra/tui { Editor }
 import ./game { Case, Game, Objection, Outcome }
 import ./policy { Policy }
 import ./record { Record }
+import ./saved { SavedDesk, SavedRecord }
 import ./words { vocabulary }
 
 pub type Desk {
@@ -153,4 +154,49 @@ pub fn Desk.replay(edit self, seed: Int) {
   claim @record == old @record
 
   self = Desk { ..Desk(@game.replayed(seed)), record: @record }
+}
+
+// The save has the game, the wording as it was typed, and the record.
+pub spec fn Desk.is_saved_as(self, saved: SavedDesk) -> Bool {
+  @game.is_saved_as(saved.game)
+    and saved.wording == @policy.text
+    and match (@record, saved.record) {
+      (some(record), some(kept)) => kept.seasons == record.seasons
+        and kept.hints == record.hints
+        and kept.shortest == record.shortest.text
+      (none, none) => true
+      else => false
+    }
+}
+
+pub fn Desk.saved(self) -> SavedDesk {
+  claim @is_saved_as(result)
+
+  record = @record.map(record => {
+    SavedRecord { seasons: record.seasons, hints: record.hints, shortest: record.shortest.text }
+  })
+
+  SavedDesk { game: @game.saved(), wording: @policy.text, record }
+}
+
+// Returns none if play couldn't have led to this desk.
+pub fn Desk.restored(saved: SavedDesk, seed: Int) -> Desk? {
+  claim if result is some(desk) { desk.is_saved_as(saved) }
+
+  game = try Game.restored(saved.game, seed)
+  policy = Policy(saved.wording)
+  record: Record? = if saved.record is some(kept) { try restored_record(kept, game) } else { none }
+  if game.is_won {
+    best = (try record).shortest.word_count()
+    if not game.would_be_won_by(policy) or policy.word_count() < best { return none }
+  }
+
+  Desk { game, editor: Editor.with_text(saved.wording, []), policy, record }
+}
+
+fn restored_record(saved: SavedRecord, game: Game) -> Record? {
+  shortest = Policy(saved.shortest)
+  if saved.seasons < 1 or saved.hints > game.max_hints() { return none }
+  if not game.would_be_won_by(shortest) { return none }
+  Record { seasons: saved.seasons, hints: saved.hints, shortest }
 }

@@ -5,7 +5,7 @@ import ./loss { Loss, all_losses }
 import ./policy { Policy }
 
 // The opening stack has up to this many losses to pay, and as many to refuse.
-const past_losses_per_verdict = 4
+pub const past_losses_per_verdict = 4
 
 pub const max_claims_per_season = 3
 

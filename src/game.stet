@@ -1,9 +1,10 @@
 // One level in play. Other modules learn its intention only from marks and hints, until it's won.
 import random { Rng }
-import ./evidence
+import ./evidence { max_claims_per_season, past_losses_per_verdict }
 import ./level { Level }
 import ./loss { Loss }
 import ./policy { Flaw, Policy, Verdict }
+import ./saved { SavedGame }
 import ./words { Kind, Word }
 
 // A loss on the player's desk, with the firm's mark.
@@ -168,9 +169,11 @@ pub fn can_still_be_won(take game: Game) -> Bool {
 }
 
 // The first hint shows the intention's outline, and each one after that fills in a blank.
-fn Game.has_more_hints(self) -> Bool {
-  @hints <= @level.intention().known_words().count(word => blank_kind(word) is not none)
+pub fn Game.max_hints(self) -> Int {
+  1 + @level.intention().known_words().count(word => blank_kind(word) is not none)
 }
+
+fn Game.has_more_hints(self) -> Bool { @hints < @max_hints() }
 
 pub fn Game.take_hint(edit self) {
   claim identical(self, Game { ..old self, hints: @hints })
@@ -233,4 +236,76 @@ spec fn is_hint_of(intended: [Word], at: Int, hints: Int, glimpse: Glimpse) -> B
 // Returns none for a word that's part of the outline, which is a joiner or `all`.
 fn blank_kind(word: Word) -> Kind? {
   if word is :term(term) and term is not :everything { term.kind() } else { none }
+}
+
+// The save has all of the game but the state of its random numbers.
+pub spec fn Game.is_saved_as(self, saved: SavedGame) -> Bool {
+  saved.title == @level.title
+    and saved.brief == @level.brief
+    and saved.advice == @level.advice
+    and saved.allowance == @level.allowance
+    and saved.intention == @level.intention().text
+    and saved.first_impression == @level.first_impression().text
+    and saved.cases == @cases
+    and saved.seasons == @seasons
+    and saved.hints == @hints
+    and saved.is_won == @is_won
+}
+
+pub fn Game.saved(self) -> SavedGame {
+  claim @is_saved_as(result)
+
+  SavedGame {
+    title: @level.title,
+    brief: @level.brief,
+    advice: @level.advice,
+    allowance: @level.allowance,
+    intention: @level.intention().text,
+    first_impression: @level.first_impression().text,
+    cases: @cases,
+    seasons: @seasons,
+    hints: @hints,
+    is_won: @is_won,
+  }
+}
+
+// Returns none if play couldn't have led to this game.
+pub fn Game.restored(saved: SavedGame, seed: Int) -> Game? {
+  claim if result is some(game) { game.is_saved_as(saved) }
+
+  (intention, first_impression) = (Policy(saved.intention), Policy(saved.first_impression))
+  if intention.flaw() is not none or first_impression.flaw() is not none { return none }
+  if intention.word_count() != saved.allowance { return none }
+  if not saved.cases.all(case => case.is_settled_by(intention)) { return none }
+  if not has_cases_for_its_seasons(saved) { return none }
+
+  game = Game {
+    level: Level(
+      saved.title, saved.brief, saved.advice, intention, first_impression, saved.allowance,
+    ),
+    rng: random.new(seed),
+    cases: saved.cases,
+    seasons: saved.seasons,
+    hints: saved.hints,
+    is_won: saved.is_won,
+  }
+
+  if game.hints <= game.max_hints() { game } else { none }
+}
+
+// There's a full opening stack, and then some new claims for each season that wasn't won.
+fn has_cases_for_its_seasons(saved: SavedGame) -> Bool {
+  opening = 2 * past_losses_per_verdict
+  if saved.cases.size < opening or saved.seasons < Int(saved.is_won) { return false }
+  (claims, lost_seasons) = (saved.cases.size - opening, saved.seasons - Int(saved.is_won))
+  saved.cases[..opening].count(case => case.mark is :pay) == past_losses_per_verdict
+    and lost_seasons <= claims <= lost_seasons * max_claims_per_season
+    and Set.of(saved.cases.map(case => case.loss)).size == saved.cases.size
+}
+
+// This is for checking a save. In play, a wording is judged only by sailing.
+pub fn Game.would_be_won_by(self, policy: Policy) -> Bool {
+  claim result == @is_won_by(policy)
+
+  @objection(policy) is none and evidence.differences(policy, @level.intention()).is_empty()
 }

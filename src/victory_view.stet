@@ -29,7 +29,7 @@ pub fn show(desk: Desk) {
 
 fn record_heading(record: Record) -> Text {
   length = record.shortest.word_count().with_noun("word", "words")
-  "Your record: first won in {prose.effort(record.seasons, record.hints)}, and at best in {length}"
+  "Your record: {prose.effort(record.seasons, record.hints)}, the first time, and {length} at best"
 }
 
 fn wording(title: Str, policy: Policy) {

@@ -551,7 +551,7 @@ fn row_of(screen: Str, title: Str) -> Text {
 test "a win's screen shows the record, and the whole chart" {
   won = screen_after("!food{season} silk{season}")
   expect on_one_line(won)
-    .contains("Your record: first won in 2 seasons, with 1 hint, and at best in 2 words food silk")
+    .contains("record: 2 seasons, with 1 hint, the first time, and 2 words at best food silk")
   expect not won.contains("…") and won.count("■") == 160 + 1
 }
 
@@ -577,7 +577,7 @@ test "r starts a won level again, and the first win stands" {
   expect player.press("\r").contains("Hint: cargo? cargo?")
   won = on_one_line(player.press("silk food{season}"))
   expect won.contains("Won in 1 season, with 1 hint") and won.contains("Your wording silk food")
-  expect won.contains("first won in 2 seasons, unaided, and at best in 2 words food silk")
+  expect won.contains("record: 2 seasons, unaided, the first time, and 2 words at best food silk")
   expect not player.press(escape).contains("★") and player.app.desks.size == 13
 }
 
@@ -595,7 +595,7 @@ test "a replay can only shorten the record's wording" {
   for wording in ["food luxury also crates", "crates also luxury food", loose_intention] {
     won = on_one_line(player.press("r!{wording}{season}"))
     expect won.contains("Your wording {wording} The")
-    expect won.contains("at best in 4 words food luxury also crates")
+    expect won.contains("4 words at best food luxury also crates")
     expect row_of(player.press(escape), "Title").ends_with("won in 1 season, unaided ★ 4")
     _ = player.press("\r")
   }

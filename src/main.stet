@@ -11,6 +11,7 @@ import ./campaign
 import ./game { Game }
 import ./hidden { Hidden }
 import ./level { Level }
+import ./save_folder { SaveFolder }
 import ./view
 
 // These are the only ways from an intention to the screen. Each has claims about what it lets out.
@@ -20,39 +21,72 @@ claim never uses Level.intention except [
   Game.take_hint,
   Game.glimpses,
   Game.revealed_intention,
+  App.saved,
+  App.restored,
 ]
 
-claim never uses Level.first_impression except [Game.new]
+claim never uses Level.first_impression except [Game.new, App.saved]
 claim never uses Hidden.open except [Level.intention, Level.first_impression]
 
+// Those for a save are used only on the way to the disk and back.
+claim never uses App.saved except [SaveFolder.save]
+claim never uses App.restored except [save_folder.open]
+
 // A game of wording a cargo insurance policy in very few words.
-data Options is cli.Cli {}
+data Options is cli.Cli {
+  no_save: Bool,  // start afresh, and read and write no save
+}
 
 // How long the program has to finish after a signal such as SIGTERM.
 const time_to_stop = 5s
 
 // Takes over the terminal, runs the view until it ends, and then puts the terminal back.
-fn run_on_screen(edit app: App) -> ui.Ending {
-  (ending, received) = terminal.full_screen(time_to_stop, screen => with ScreenIo = screen.io() {
-    ui.run(edit app, view.options, (edit draft, edit provider) => with ui.View = edit provider {
-      view.show(edit draft)
-    })
+fn run_on_screen(edit app: App, folder: SaveFolder?) -> u8 {
+  (exit_code, received) = terminal.full_screen(time_to_stop, screen => with ScreenIo = screen.io() {
+    ending = ui.run(
+      edit app,
+      view.options,
+      (edit draft, edit provider) => with ui.View = edit provider { view.show(edit draft) },
+    )
+
+    // This is inside `full_screen` so that a hangup which follows the end of input can't stop it.
+    is_saved = save_on_stopping(app, folder)
+    match ending {
+      :quit => if is_saved { u8(0) } else { 1 }
+      :interrupted => 130  // as a shell reports Ctrl-C
+    }
   })
 
   // If a signal stopped the program, it exits by that signal once main has returned.
   if received is some(signal) { Signals.exit_with_signal(signal) }
-  ending
+  exit_code
 }
 
-fn main() -> u8 {
-  _ = cli.read<Options>("small-print") catch e { return cli.report(e) }
-  var app = App(campaign.levels(), Random.below(Int.max_value()))
-  ending = run_on_screen(edit app) catch e {
-    return io.report(1, "small-print: can't use the terminal: {e}")
+// Returns false, and says so, if the save fails.
+fn save_on_stopping(app: App, folder: SaveFolder?) -> Bool {
+  open = folder else return true
+  open.save(app) catch e {
+    Log.line("small-print: your latest play was not saved: {e}")
+    return false
   }
 
-  match ending {
-    :quit => 0
-    :interrupted => 130  // as a shell reports Ctrl-C
+  true
+}
+
+fn play(take app: App, folder: SaveFolder?) -> u8 {
+  run_on_screen(edit app, folder) catch e {
+    io.report(1, "small-print: can't use the terminal: {e}")
   }
+}
+
+pub fn main() -> u8 {
+  options = cli.read<Options>("small-print") catch e { return cli.report(e) }
+  fresh = App(campaign.levels(), Random.below(Int.max_value()))
+  if options.no_save { return play(fresh, none) }
+
+  (folder, app) = save_folder.open(fresh, Random.below(Int.max_value())) catch trouble {
+    return io.report(1, "small-print: {trouble}. To play without saving, use --no-save.")
+  }
+
+  play(app, take folder)
 }

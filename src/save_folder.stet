@@ -1,0 +1,68 @@
+// The folder that holds the career between runs.
+import io
+import settings
+import ./app { App }
+import ./saved
+
+const file_name = "career"
+
+// A copy that has just been killed may take a moment to let go of the folder.
+const lock_wait = 500ms
+
+// Only `open` makes one, so no save is written without the lock, or before it has been read. Saves
+// go through the open folder, since by then its path may lead to another copy's career.
+pub type SaveFolder { folder: io.Folder, lock: io.Lock }
+
+// Why the game can't start. Each Text is a path.
+pub type Trouble = no_home | nowhere(io.Error) | in_use(Text) | unreadable(io.Error) | damaged(Text)
+
+Trouble is Shown {
+  fn text(self) -> LogLine {
+    match self {
+      :no_home => "there's nowhere to save, since neither XDG_STATE_HOME nor HOME names a folder"
+      :nowhere(error) => "there's nowhere to save: {error}"
+      :in_use(path) => "another running copy has the career in {path} open"
+      :unreadable(error) => "the save is unreadable: {error}"
+      :damaged(path) => "the save at {path} is damaged"
+    }
+  }
+}
+
+// Returns the folder and the career that's saved in it, which is `fresh` if there was none.
+pub fn open(take fresh: App, seed: Int) -> (SaveFolder, App) fails Trouble {
+  path = location() else fail Trouble.no_home
+  folder = io.Folder.open_or_create(path) catch e { fail Trouble.nowhere(e) }
+  lock = folder.lock(lock_wait) catch e {
+    fail if e.reason is :busy { Trouble.in_use(folder.name) } else { Trouble.nowhere(e) }
+  }
+
+  app = read_career(folder, seed) else fresh
+  save_folder = SaveFolder { folder, lock }
+
+  // Only a save shows that there's somewhere to save.
+  save_folder.save(app) catch e { fail Trouble.nowhere(e) }
+  (save_folder, app)
+}
+
+fn location() -> Path? {
+  (settings.path("XDG_STATE_HOME/small-print")
+      else settings.path("HOME/.local/state/small-print")) catch _ {
+    none
+  }
+}
+
+// Returns none if there's no save.
+fn read_career(folder: io.Folder, seed: Int) -> App? fails Trouble {
+  contents = folder.read(file_name) catch e {
+    if e.reason is :missing { return none }
+    fail Trouble.unreadable(e)
+  }
+
+  career = saved.decode(contents) else fail Trouble.damaged(folder.name_of(file_name))
+  App.restored(career, seed) else fail Trouble.damaged(folder.name_of(file_name))
+}
+
+// A signal doesn't cut this short.
+pub fn SaveFolder.save(self, app: App) {
+  as_cleanup(() => @folder.save(file_name, saved.encode(app.saved())))
+}

@@ -1,0 +1,176 @@
+// These are scenes, in which runs of the real main share a simulated disk.
+import extra/tui
+import server/scenarios {
+  HostProcess, becomes_true, main_host, read_file_bytes, start_command, wait, write_file,
+}
+import ./campaign
+import ./main
+
+with scenarios
+
+const save_path = "/state/small-print/career"
+const down = "\x1b[B"
+const escape = "\x1b"
+const control_c = "\x03"
+
+// These keys sail, skip the voyage and go ashore.
+const season = "\r\r\r"
+
+fn in_scene(settings: [Str] = ["XDG_STATE_HOME=/state"], scene: fn()) {
+  scenarios.run(main.main, autostart: false, settings: settings, scene)
+}
+
+fn screen(game: HostProcess) -> Text {
+  var pane = tui.Pane.new(80, 24, 0)
+  _ = pane.push(game.terminal_output().bytes)
+  pane.frame(0).text()
+}
+
+// Types the keys, waits for the screen to show the text, and returns the screen.
+fn press(game: HostProcess, keys: Str, expected: Str) -> Text {
+  game.type_text(keys)
+  wait(100ms)  // A key that followed Esc at once would be read as Alt and that key.
+  _ = becomes_true(2s, () => screen(game).contains(expected))
+  expect screen(game).contains(expected)
+  screen(game)
+}
+
+// Starts the game, and waits for its list to show the text.
+fn launch(expected: Str = "0 levels won", arguments: Str = "") -> HostProcess {
+  game = start_command(arguments, has_terminal: true)
+  _ = press(game, "", expected)
+  game
+}
+
+// Goes to the list of levels, and quits.
+fn quit(game: HostProcess) -> Int? {
+  _ = press(game, escape, "q quit")
+  game.type_text("q")
+  game.wait_for_exit(2s)
+}
+
+fn save_contents() -> List<u8> { read_file_bytes(save_path) else panic("there's no save") }
+
+// Expects the game to stop at once, with one line that has this reason.
+fn expect_refusal(reason: Str) {
+  game = start_command("", has_terminal: true)
+  expect game.wait_for_exit(2s) == 1
+  lines = game.stderr().lines().map(line => copy line)
+  expect lines is [line] and line.contains(reason) and line.contains("--no-save")
+}
+
+test "a new career is saved at once, under XDG_STATE_HOME or else under HOME" {
+  (variable, path) = each(
+    ("XDG_STATE_HOME=/state", save_path),
+    ("XDG_STATE_HOME=", "/home/ann/.local/state/small-print/career"),
+    ("OTHER=1", "/home/ann/.local/state/small-print/career"),
+  )
+
+  in_scene(["HOME=/home/ann", variable], () => {
+    _ = launch()
+    expect read_file_bytes(path) is not none
+  })
+}
+
+test "a desk is kept, however the game is stopped" {
+  way = each("Ctrl-C", "SIGTERM", "SIGHUP", "end of input", "q")
+  in_scene(() => {
+    game = launch()
+    before = press(game, "{down.repeat(5)}\r!!food exc", "2 of 5 words")
+    match way {
+      "Ctrl-C" => game.type_text(control_c)
+      "SIGTERM" => game.signal(:term)
+      "SIGHUP" => game.signal(:hup)
+      "end of input" => game.close_input()
+      else => expect quit(game) == 0
+    }
+
+    expect game.wait_for_exit(2s) is not none
+    expect not save_contents().contains("unless sealed")
+    again = launch("respects a tight lid")
+    expect press(again, "\r", "Hint: food except cause? unless packing?") == before
+    _ = press(again, "ept neglect unless sealed{season}", "Won in 1 season, with 2 hints")
+  })
+}
+
+test "a replay and its record are kept" {
+  in_scene(() => {
+    game = launch()
+    before = press(game, "\rfood{season} silk{season}r!", "Hint: cargo? cargo?")
+    expect quit(game) == 0
+
+    again = launch("1 level won")
+    expect screen(again).contains("won in 2 seasons, unaided")
+    expect press(again, "\r", "Season 1") == before
+    won = press(again, "silk food{season}", "Won in 1 season, with 1 hint")
+    expect won.contains(
+      "record: 2 seasons, unaided, the first time, and 2 words at best\n food silk"
+    )
+  })
+}
+
+test "a damaged save is left alone, and --no-save plays without it" {
+  in_scene(() => {
+    game = launch()
+    _ = press(game, "\rfood silk{season}", "Watertight")
+    expect quit(game) == 0
+    damaged = copy save_contents()[..each(0, save_contents().size / 2)]
+    write_file(save_path, damaged)
+    expect_refusal("the save at {save_path} is damaged")
+
+    unsaved = launch("0 levels won", "--no-save")
+    _ = press(unsaved, "\rfood silk{season}", "Watertight")
+    expect quit(unsaved) == 0 and save_contents() == damaged
+  })
+}
+
+test "a save with a win that isn't one is damaged, though its checksum is right" {
+  var career = App(campaign.levels(), 1).saved()
+  career.desks[0].record = saved.SavedRecord { seasons: 1, hints: 0, shortest: "food" }
+  in_scene(() => {
+    write_file(save_path, saved.encode(career))
+    expect_refusal("the save at {save_path} is damaged")
+    expect save_contents() == saved.encode(career)
+  })
+}
+
+test "a save that can't be read is left alone" {
+  in_scene(() => {
+    expect quit(launch()) == 0
+    contents = save_contents()
+    main_host().edit_disk(disk => { disk.denied = [save_path] })
+    expect_refusal("the save is unreadable: \"{save_path}\"")
+    main_host().edit_disk(disk => { disk.denied = [] })
+    expect save_contents() == contents
+  })
+}
+
+test "a second copy is refused, unless it doesn't save or the first was killed" {
+  in_scene(() => {
+    first = launch()
+    contents = save_contents()
+    expect_refusal("another running copy")
+    expect quit(launch("0 levels won", "--no-save")) == 0 and save_contents() == contents
+    _ = press(first, "\rfood silk{season}", "Watertight")
+    expect quit(first) == 0
+
+    launch("1 level won").signal(:kill)
+    _ = launch("1 level won")
+  })
+}
+
+test "of copies that start together, just one plays" {
+  in_scene(() => {
+    games = List.filled_by(3, _ => start_command("", has_terminal: true))
+    expect games.count(game => game.wait_for_exit(2s) == 1) == 2
+    expect games.count(game => screen(game).contains("0 levels won")) == 1
+  })
+}
+
+test "it doesn't start with nowhere to save" {
+  in_scene(each(["XDG_STATE_HOME=/plain"], ["HOME="]), () => {
+    write_file("/plain", "a file")
+    expect_refusal("there's nowhere to save")
+    expect quit(launch("0 levels won", "--no-save")) == 0
+  })
+}

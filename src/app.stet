@@ -10,6 +10,13 @@ import ./voyage { Voyage }
 
 pub type Screen = menu | desk | rules | at_sea(Voyage) | victory
 
+// How the career compares with its save.
+pub type SaveState =
+  | saved
+  | typing  // Only a wording has changed, and that can wait.
+  | due     // It has to be saved before she sees another frame.
+  | failed  // The last save failed.
+
 pub type App {
   // The campaign comes first, and then the commissions. Winning the last one adds another.
   pub readonly desks: List<Desk>,
@@ -18,6 +25,7 @@ pub type App {
   pub readonly screen: Screen = :menu,
   // The desk that will be selected in the next run.
   pub readonly last_opened: Size = 0,
+  pub readonly save_state: SaveState = :saved,
   campaign_size: Size,
   rng: Rng,
 }
@@ -58,11 +66,24 @@ pub fn App.desk(self) -> read Desk { @desks[@current] }
 
 // The screens work on a desk only through these, since code that could edit one could replace it.
 pub fn App.edit_wording(edit self, event: tui.Event) -> Bool {
+  @note_typing()
   @desks[@current].edit_wording(event)
 }
 
-pub fn App.complete_word(edit self) { @desks[@current].complete_word() }
-pub fn App.take_hint(edit self) { @desks[@current].take_hint() }
+pub fn App.complete_word(edit self) {
+  @note_typing()
+  @desks[@current].complete_word()
+}
+
+fn App.note_typing(edit self) {
+  if @save_state is :saved { @save_state = :typing }
+}
+
+pub fn App.take_hint(edit self) {
+  @save_state = :due
+  @desks[@current].take_hint()
+}
+
 pub fn App.select_case(edit self, at: Size) { @desks[@current].select_case(at) }
 pub fn App.toggle_chart(edit self) { @desks[@current].toggle_chart() }
 
@@ -73,11 +94,19 @@ pub fn App.select_level(edit self, at: Size) {
   if @screen is :menu { @current = at }
 }
 
-pub fn App.open_menu(edit self) { @screen = :menu }
+pub fn App.open_menu(edit self) { @leave_for(:menu) }
 
-pub fn App.open_rules(edit self) { @screen = :rules }
+pub fn App.open_rules(edit self) { @leave_for(:rules) }
+
+fn App.leave_for(edit self, take screen: Screen) {
+  proved require screen is :menu | :rules
+
+  if @screen is :desk { @save_state = :due }
+  @screen = screen
+}
 
 pub fn App.open_level(edit self) {
+  if @last_opened != @current { @save_state = :due }
   @last_opened = @current
   @screen = if @desks[@current].game.is_won { :victory } else { :desk }
 }
@@ -109,7 +138,7 @@ pub fn App.sail(edit self) {
     == old @desks.size + Int(@desk().game.is_won and @current == old @desks.size - 1)
 
   match @desks[@current].sail() {
-    :held_back(_) => {}
+    :held_back(_) => return
     :claims(claims) => @screen = :at_sea(Voyage.with_claims(claims))
     :won => {
       intention = @desks[@current].game.revealed_intention() else panic("the level was just won")
@@ -117,6 +146,8 @@ pub fn App.sail(edit self) {
       if @current == @desks.size - 1 { add_commission(edit @desks, @campaign_size, edit @rng) }
     }
   }
+
+  @save_state = :due
 }
 
 pub fn App.advance_voyage(edit self) {
@@ -136,6 +167,7 @@ pub fn App.replay(edit self) {
   if @screen is not :victory { return }
   @desks[@current].replay(@rng.below(Int.max_value()))
   @screen = :desk
+  @save_state = :due
 }
 
 // Opens the next level that has never been won.
@@ -145,6 +177,10 @@ pub fn App.move_on(edit self) {
 
   while @desks[@current].has_been_won() { @current += 1 }
   @open_level()
+}
+
+pub fn App.note_save(edit self, has_succeeded: Bool) {
+  @save_state = if has_succeeded { :saved } else { :failed }
 }
 
 pub spec fn App.is_saved_as(self, saved: SavedCareer) -> Bool {

@@ -32,6 +32,9 @@ claim never uses Hidden.open except [Level.intention, Level.first_impression]
 claim never uses App.saved except [SaveFolder.save]
 claim never uses App.restored except [save_folder.open]
 
+// Only a real save counts as one.
+claim never uses App.note_save except [SaveFolder.save]
+
 // A game of wording a cargo insurance policy in very few words.
 data Options is cli.Cli {
   no_save: Bool,  // start afresh, and read and write no save
@@ -46,11 +49,13 @@ fn run_on_screen(edit app: App, folder: SaveFolder?) -> u8 {
     ending = ui.run(
       edit app,
       view.options,
-      (edit draft, edit provider) => with ui.View = edit provider { view.show(edit draft) },
+      (edit draft, edit provider) => with ui.View = edit provider {
+        show_and_save(edit draft, folder)
+      },
     )
 
     // This is inside `full_screen` so that a hangup which follows the end of input can't stop it.
-    is_saved = save_on_stopping(app, folder)
+    is_saved = save_on_stopping(edit app, folder)
     match ending {
       :quit => if is_saved { u8(0) } else { 1 }
       :interrupted => 130  // as a shell reports Ctrl-C
@@ -62,10 +67,19 @@ fn run_on_screen(edit app: App, folder: SaveFolder?) -> u8 {
   exit_code
 }
 
-// Returns false, and says so, if the save fails.
-fn save_on_stopping(app: App, folder: SaveFolder?) -> Bool {
+// A frame is painted only after this returns, so what's due is saved before she sees it.
+fn show_and_save(edit app: App, folder: SaveFolder?) {
+  view.show(edit app)
+  if app.save_state is :due and folder is some(open) {
+    open.save(edit app) catch _ {}  // The app has noted the failure, and play goes on.
+  }
+}
+
+// Returns false, and says so, if there's something to save and that fails.
+fn save_on_stopping(edit app: App, folder: SaveFolder?) -> Bool {
   open = folder else return true
-  open.save(app) catch e {
+  if app.save_state is :saved { return true }
+  open.save(edit app) catch e {
     Log.line("small-print: your latest play was not saved: {e}")
     return false
   }

@@ -36,11 +36,11 @@ pub fn open(take fresh: App, seed: Int) -> (SaveFolder, App) fails Trouble {
     fail if e.reason is :busy { Trouble.in_use(folder.name) } else { Trouble.nowhere(e) }
   }
 
-  app = read_career(folder, seed) else fresh
+  var app = read_career(folder, seed) else fresh
   save_folder = SaveFolder { folder, lock }
 
   // Only a save shows that there's somewhere to save.
-  save_folder.save(app) catch e { fail Trouble.nowhere(e) }
+  save_folder.save(edit app) catch e { fail Trouble.nowhere(e) }
   (save_folder, app)
 }
 
@@ -63,6 +63,12 @@ fn read_career(folder: io.Folder, seed: Int) -> App? fails Trouble {
 }
 
 // A signal doesn't cut this short.
-pub fn SaveFolder.save(self, app: App) {
-  as_cleanup(() => @folder.save(file_name, saved.encode(app.saved())))
+pub fn SaveFolder.save(self, edit app: App) {
+  contents = saved.encode(app.saved())
+  as_cleanup(() => @folder.save(file_name, contents)) catch e {
+    app.note_save(has_succeeded: false)
+    fail e
+  }
+
+  app.note_save(has_succeeded: true)
 }

@@ -1,7 +1,8 @@
 // These are scenes, in which runs of the real main share a simulated disk.
 import extra/tui
 import server/scenarios {
-  HostProcess, becomes_true, main_host, read_file_bytes, start_command, wait, write_file,
+  HostProcess, becomes_true, main_host, read_file_bytes, set_disk_fault, start_command, wait,
+  write_file,
 }
 import ./campaign
 import ./main
@@ -172,5 +173,99 @@ test "it doesn't start with nowhere to save" {
     write_file("/plain", "a file")
     expect_refusal("there's nowhere to save")
     expect quit(launch("0 levels won", "--no-save")) == 0
+  })
+}
+
+// Kills the game, and starts it again.
+fn relaunch(game: HostProcess, expected: Str) -> HostProcess {
+  game.signal(:kill)
+  launch(expected)
+}
+
+test "a season is saved by the time that the sea shows" {
+  in_scene(() => {
+    game = launch()
+    losses = loss_rows(press(game, "\rfood", "All 8 right"))
+    _ = press(game, "\r", "Season 1 at sea")
+
+    again = relaunch(game, "in season 2")
+    desk = press(again, "\r", "8 of 11 right")
+    expect desk.contains("Pay for food.") and desk.count("✗ silk") == 3
+    expect loss_rows(desk).filter(row => row.starts_with("✓")) == losses
+    _ = press(again, " silk{season}", "Won in 2 seasons, unaided")
+  })
+}
+
+// Returns each row of the list of losses, as far as the firm's mark.
+fn loss_rows(desk: Str) -> List<Text> {
+  desk.lines().filter_map(line => {
+    words = line.words().list()
+    at = try words.find_where(word => word is "✓" | "✗")
+    words[at..at + 5].join(" ")
+  })
+}
+
+test "a kill loses nothing but typing that she hasn't left" {
+  (keys, back, expected) = each(
+    ("{down}\r", "", "THE FIRM SHALL PAY FOR"),
+    ("\rfoo!", "", "Hint"),
+    ("\rfood sil\t?", "\r", "How to play"),
+    ("\rfood and\u{A0}so, on{escape}", "\r", "q quit"),
+    ("\rfood silk{season}", "", "Watertight"),
+    ("\rfood silk{season}r", "", "Season 1"),
+    ("\rfood silk{season}\r", "", "Draper"),
+  )
+
+  in_scene(() => {
+    game = launch()
+    _ = press(game, keys, expected)
+    contents = save_contents()
+    before = press(game, back, "")
+    _ = press(game, "tea", "")
+    expect save_contents() == contents
+    expect press(relaunch(game, "q quit"), "\r", "") == before
+  })
+}
+
+test "a commission that's won at sea adds one other, which is the same in each run" {
+  in_scene(() => {
+    game = launch()
+    hinted = press(game, "{down.repeat(12)}\r{"!".repeat(9)}", "Hint")
+    _ = press(game, "{hinted.lines()[1].trim_prefix(" Hint: ")}\r", "at sea")
+    game.signal(:term)
+    expect game.wait_for_exit(2s) is not none
+
+    second = launch("1 level won")
+    expect press(second, down, "Commission No. 2").count("Commission") == 2
+    desk = press(second, "\r", "Season 1")
+    third = relaunch(second, "1 level won")
+    expect press(third, "\r", "Season 1") == desk
+    hint = press(third, "!!", "Hint")
+    expect press(relaunch(third, "1 level won"), "\r", "Hint") == hint
+  })
+}
+
+test "nothing of a hint, a season or a win shows until it's saved" {
+  (wording, key, expected) =
+    each(("", "!", "Hint"), ("food", "\r", "at sea"), ("food silk", "\r", "at sea"))
+  in_scene(() => {
+    game = launch()
+    before = press(game, "\r{wording}", "Season 1")
+    set_disk_fault(:slow(500ms))
+    expect press(game, key, "") == before
+    _ = press(game, "", expected)
+  })
+}
+
+test "a signal doesn't cut a save short" {
+  in_scene(() => {
+    game = launch()
+    _ = press(game, "\r", "Season 1")
+    set_disk_fault(:slow(500ms))
+    _ = press(game, each("tea!", "tea{control_c}"), "")
+    game.signal(:hup)
+    expect game.wait_for_exit(5s) is not none and not game.stderr().contains("not saved")
+    set_disk_fault(:ok)
+    _ = press(launch(), "\r", "Pay for tea.")
   })
 }

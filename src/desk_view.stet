@@ -26,7 +26,6 @@ pub fn show(edit app: App) {
 
   desk = app.desk()
   var selected = desk.selected
-  ink.title_bar(desk.game.title(), "Season {desk.game.seasons + 1}")
   ui.column(padding: (1, 0), () => {
     if desk.game.hints > 0 {
       hint_line(desk.game)

@@ -30,12 +30,19 @@ pub fn word_run(word: Word) -> Run { run(word.spelling(), word_style(word)) }
 
 pub fn term_run(term: Term) -> Run { word_run(:term(term)) }
 
-pub fn title_bar(left: Str, right: Str) {
-  ui.row(gap: 2, padding: (1, 0), style: Style { reverse: true }, () => {
-    ui.label("THE SMALL PRINT", style: strong)
-    ui.label(left, width: :fill)
-    ui.label(right)
-  })
+// The gaps close up to make room for the warning, so that it hides nothing.
+pub fn title_bar(left: Str, right: Str, is_unsaved: Bool) {
+  ui.row(
+    gap: if is_unsaved { 1 } else { 2 },
+    padding: (1, 0),
+    style: Style { reverse: true },
+    () => {
+      ui.label("THE SMALL PRINT", style: strong)
+      ui.label(left, width: :fill)
+      if is_unsaved { ui.label("Not saved", style: bad) }
+      ui.label(right)
+    },
+  )
 }
 
 // A line across its column, with text at either end.

@@ -10,8 +10,6 @@ const welcome = "You are the new underwriter at Small & Sons, marine insurers. T
   + "printer charges by the word."
 
 pub fn show(edit app: App) {
-  won = app.desks.count(desk => desk.has_been_won())
-  ink.title_bar("", "{won.with_noun("level", "levels")} won")
   ui.column(gap: 1, padding: (1, 0), () => {
     ui.label("")
     ui.text(welcome)

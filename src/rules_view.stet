@@ -23,7 +23,6 @@ const small_print = "Each “except” or “also” overrules all that comes be
 const winning = "Any wording that decides every possible loss as the firm would is a winner."
 
 pub fn show() {
-  ink.title_bar("How to play", "")
   ui.column(padding: (1, 0), () => {
     ui.scroll("rules", () => ui.column(gap: 1, padding: (0, 1), () => {
       ui.text(aim)

@@ -11,7 +11,7 @@ const lock_wait = 500ms
 
 // Only `open` makes one, so no save is written without the lock, or before it has been read. Saves
 // go through the open folder, since by then its path may lead to another copy's career.
-pub type SaveFolder { folder: io.Folder, lock: io.Lock }
+pub type SaveFolder { path: Path, folder: io.Folder, lock: io.Lock }
 
 // Why the game can't start. Each Text is a path.
 pub type Trouble = no_home | nowhere(io.Error) | in_use(Text) | unreadable(io.Error) | damaged(Text)
@@ -36,11 +36,17 @@ pub fn open(take fresh: App, seed: Int) -> (SaveFolder, App) fails Trouble {
     fail if e.reason is :busy { Trouble.in_use(folder.name) } else { Trouble.nowhere(e) }
   }
 
-  var app = read_career(folder, seed) else fresh
-  save_folder = SaveFolder { folder, lock }
+  career = read_career(folder, seed)
+  is_new = career is none
+  var app = career else fresh
+  save_folder = SaveFolder { path, folder, lock }
 
-  // Only a save shows that there's somewhere to save.
-  save_folder.save(edit app) catch e { fail Trouble.nowhere(e) }
+  // Only a save shows that there's somewhere to save. A full disk doesn't keep her from a career
+  // that's on it already.
+  save_folder.save(edit app) catch e {
+    if is_new or e.reason is not :full { fail Trouble.nowhere(e) }
+  }
+
   (save_folder, app)
 }
 
@@ -65,10 +71,18 @@ fn read_career(folder: io.Folder, seed: Int) -> App? fails Trouble {
 // A signal doesn't cut this short.
 pub fn SaveFolder.save(self, edit app: App) {
   contents = saved.encode(app.saved())
-  as_cleanup(() => @folder.save(file_name, contents)) catch e {
+  as_cleanup(() => @write(contents)) catch e {
     app.note_save(has_succeeded: false)
     fail e
   }
 
   app.note_save(has_succeeded: true)
+}
+
+// Fails if the folder has been moved, since the next run wouldn't find the save there.
+fn SaveFolder.write(self, contents: [u8]) {
+  is_in_place =
+    io.stat(@path) is some(found) and @folder.stat() is some(held) and found.is_same_file(held)
+  if not is_in_place { fail io.error(@path, :missing) }
+  @folder.save(file_name, contents)
 }

@@ -1,8 +1,9 @@
 // These are scenes, in which runs of the real main share a simulated disk.
+import file_details
 import extra/tui
 import server/scenarios {
-  HostProcess, becomes_true, main_host, read_file_bytes, set_disk_fault, start_command, wait,
-  write_file,
+  HostProcess, becomes_true, main_host, power_loss, read_file_bytes, set_disk_fault, start_command,
+  wait, write_file,
 }
 import ./campaign
 import ./main
@@ -267,5 +268,106 @@ test "a signal doesn't cut a save short" {
     expect game.wait_for_exit(5s) is not none and not game.stderr().contains("not saved")
     set_disk_fault(:ok)
     _ = press(launch(), "\r", "Pay for tea.")
+  })
+}
+
+test "if the disk is still full when she stops, it says so, and the last save stands" {
+  (keys, exit_code) = each(("q", 1), (control_c, 130))
+  in_scene(() => {
+    game = launch()
+    before = press(game, "\r", "Season 1")
+    set_disk_fault(:full)
+    expect press(game, "!", "Hint: cargo? cargo?").contains("Not saved")
+    _ = press(game, escape, "Not saved")
+    game.type_text(keys)
+    expect game.wait_for_exit(2s) == exit_code and game.terminal_output().contains("was not saved")
+
+    expect quit(launch("Not saved")) == 1
+    set_disk_fault(:ok)
+    expect press(launch(), "\r", "Season 1") == before
+  })
+}
+
+test "once there's room again, the next save or a stop keeps everything" {
+  in_scene(() => {
+    game = launch()
+    _ = press(game, "\r", "Season 1")
+    set_disk_fault(each(:full, :error))
+    _ = press(game, "!", "Not saved")
+    expect press(game, "!{escape}", "q quit").contains("Not saved")
+    set_disk_fault(:ok)
+    if each(true, false) {
+      expect not press(game, "\r!", "Hint: food silk").contains("Not saved")
+    }
+
+    expect quit(game) == 0
+    _ = press(launch(), "\r", "Hint: food ")
+  })
+}
+
+test "a hint that wasn't saved is saved with the next" {
+  in_scene(() => {
+    game = launch()
+    _ = press(game, "\r", "Season 1")
+    set_disk_fault(:full)
+    _ = press(game, "!", "Not saved")
+    set_disk_fault(:ok)
+    expect not press(game, "!", "Hint: food cargo?").contains("Not saved")
+    _ = press(relaunch(game, "q quit"), "\r", "Hint: food cargo?")
+  })
+}
+
+test "a new career doesn't start on a full disk" {
+  in_scene(() => {
+    set_disk_fault(:full)
+    expect_refusal("there's nowhere to save")
+  })
+}
+
+test "a career doesn't start if its folder can't be written" {
+  in_scene(() => {
+    expect quit(launch()) == 0
+    contents = save_contents()
+    main_host()
+      .run_function(() => file_details.chmod("/state/small-print", 0o500) catch e { panic("{e}") })
+    expect_refusal("there's nowhere to save")
+    expect save_contents() == contents
+  })
+}
+
+test "a copy whose folder is taken away doesn't write over the new career" {
+  is_moved = each(true, false)
+  in_scene(() => {
+    first = launch()
+    main_host().run_function(() => {
+      folder: Path = "/state/small-print"
+      (if is_moved { io.rename(folder, "/state/old") } else { io.remove_tree(folder) }) catch e {
+        panic("{e}")
+      }
+    })
+
+    _ = launch()
+    contents = save_contents()
+    _ = press(first, "\rfood silk{season}", "Not saved")
+    expect quit(first) == 1 and save_contents() == contents
+  })
+}
+
+test "whatever fails, a hint that showed without a warning is there in the next run" {
+  set_time_limit(120s)
+  in_scene(() => {
+    game = launch()
+    _ = press(game, "\r", "Season 1")
+    simulate(() => {
+      game.type_text("!")
+      wait(1s)
+    })
+
+    last_seen = screen(game)
+    power_loss()
+    desk = press(launch(), "\r", "Season 1")
+    if last_seen.contains("Hint") and not last_seen.contains("Not saved") {
+      expect desk.contains("Hint")
+    }
   })
 }

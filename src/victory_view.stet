@@ -11,7 +11,6 @@ import ./record { Record }
 pub fn show(desk: Desk) {
   intention = desk.game.revealed_intention() else panic("only a level that's won has this screen")
   record = desk.record else panic("a level that's won has a record")
-  ink.title_bar(desk.game.title(), "Won in {prose.effort(desk.game.seasons, desk.game.hints)}")
   ui.column(padding: (1, 0), () => {
     ui.text(
       "Watertight. Your policy settles every possible loss just as the firm would.",

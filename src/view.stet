@@ -6,6 +6,7 @@ import ./desk_view
 import ./game { Game }
 import ./ink
 import ./menu_view
+import ./prose
 import ./rules_view
 import ./victory_view
 import ./voyage_view
@@ -32,11 +33,25 @@ pub fn show(edit app: App) {
   claim never uses Game.new except [App.sail, Game.replayed]
 
   ui.with_size((columns, rows) => {
+    title_bar(app)
     show_screen(edit app)
     if columns < min_columns or rows < min_rows {
       ui.label("Enlarge the window to {min_columns} by {min_rows}.", style: ink.bad)
     }
   })
+}
+
+fn title_bar(app: App) {
+  game = app.desk().game
+  (left, right): (Str, Text) = match app.screen {
+    :menu => ("", "{app.desks.count(desk => desk.has_been_won()).with_noun("level", "levels")} won")
+    :desk => (game.title(), "Season {game.seasons + 1}")
+    :rules => ("How to play", "")
+    :at_sea(_) => (game.title(), "Season {game.seasons} at sea")
+    :victory => (game.title(), "Won in {prose.effort(game.seasons, game.hints)}")
+  }
+
+  ink.title_bar(left, right, is_unsaved: app.save_state is :failed)
 }
 
 fn show_screen(edit app: App) {

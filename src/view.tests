@@ -6,6 +6,7 @@ import ./level { Level }
 import ./loss { Cargo, Loss, all_losses }
 import ./policy { Policy, Verdict }
 import ./prose
+import ./saved { SavedRecord }
 import ./voyage { Voyage }
 import ./words { Word, vocabulary }
 
@@ -894,4 +895,31 @@ test "a window that's too small says so" {
   var small = Player(each((79, 24), (80, 23))), enough = Player()
   expect small.press("\r").contains("Enlarge the window to 80 by 24.")
   expect not enough.press("\r").contains("Enlarge")
+}
+
+test "every screen says Not saved after a save fails, and the warning hides nothing" {
+  var player = Player()
+  _ = player.press(
+    each("", "\r", "\r=", "\r?", "\rfood\r", "\rfood\r\r", "\r!!food{season} silk{season}")
+  )
+  before = player.press("")
+  player.app.note_save(has_succeeded: false)
+  warned = player.press("")
+  expect warned.contains("Not saved")
+  expect on_one_line(warned.replace("Not saved", "")) == on_one_line(before)
+  player.app.note_save(has_succeeded: true)
+  expect player.press("") == before
+}
+
+test "the longest titles and records fit, in the list and on a win's screen" {
+  var career = App(levels(), 1).saved()
+  career.desks[0].game.allowance = 5
+  career.desks[0].game.intention = "food also silk also tea"
+  career.desks[0].record = SavedRecord { seasons: 352, hints: 4, shortest: "food silk" }
+  var player = Player()
+  player.app = App.restored(career, 1) else panic("it breaks no rule")
+  list = player.press("")
+  expect row_of(list, "Grocer").ends_with("5 words ✓ won in 352 seasons, with 4 hints ★ 2")
+  for level in levels() { expect list.contains(level.title) }
+  expect not player.press("\rfood silk{season}").contains("…")
 }

@@ -10,7 +10,6 @@ import ./seascape
 import ./voyage { Voyage }
 
 pub fn show(voyage: Voyage, desk: Desk) {
-  ink.title_bar(desk.game.title(), "Season {desk.game.seasons} at sea")
   ui.column(padding: (1, 0), () => {
     ui.canvas(height: :fixed(seascape.height), (edit frame) => seascape.draw(edit frame, voyage))
     ui.column(height: :fill, gap: 1, padding: (0, 1), () => {

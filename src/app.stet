@@ -175,6 +175,7 @@ pub fn App.move_on(edit self) {
   claim @current >= old @current and not @desk().has_been_won() and @screen is :desk
   claim every at in old @current..@current { @desks[at].has_been_won() }
 
+  @screen = :desk  // The win's screen can't stay up while the selection moves.
   while @desks[@current].has_been_won() { @current += 1 }
   @open_level()
 }

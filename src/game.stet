@@ -2,7 +2,7 @@
 import random { Rng }
 import ./evidence { max_claims_per_season, past_losses_per_verdict }
 import ./level { Level }
-import ./loss { Loss }
+import ./loss { Loss, all_losses }
 import ./policy { Flaw, Policy, Verdict }
 import ./saved { SavedGame }
 import ./words { Kind, Word }
@@ -307,5 +307,7 @@ fn has_cases_for_its_seasons(saved: SavedGame) -> Bool {
 pub fn Game.would_be_won_by(self, policy: Policy) -> Bool {
   claim result == @is_won_by(policy)
 
-  @objection(policy) is none and evidence.differences(policy, @level.intention()).is_empty()
+  policy.flaw() is none
+    and policy.word_count() <= @level.allowance
+    and all_losses().all(loss => policy.decide(loss) == @level.intention().decide(loss))
 }

@@ -39,11 +39,33 @@ pub type App {
     every case in voyage.incidents { case.mark == @desks[@current].game.intends(case.loss) }
   }
   claim every method { @carries_on(old self) }
+  claim every method except [note_save] { @notes_changes_since(old self) }
 
 // Every level keeps its place, its intention and its record, and its marks until it's won.
 pub spec fn App.carries_on(self, earlier: App) -> Bool {
   earlier.desks.size <= @desks.size
     and every at, desk in earlier.desks { @desks[at].carries_on(desk) }
+}
+
+// Only what can wait has changed, which is the wordings and all that isn't saved.
+pub spec fn App.has_progress_of(self, earlier: App) -> Bool {
+  @desks.size == earlier.desks.size
+    and @last_opened == earlier.last_opened
+    and every at, desk in earlier.desks {
+      identical(@desks[at].game, desk.game) and @desks[at].record == desk.record
+    }
+}
+
+// No change goes unnoted, and none that was noted has been forgotten.
+pub spec fn App.notes_changes_since(self, earlier: App) -> Bool {
+  match @save_state {
+    :due => true
+    :typing => earlier.save_state is :saved | :typing and @has_progress_of(earlier)
+    :failed => earlier.save_state is :failed and @has_progress_of(earlier)
+    :saved => earlier.save_state is :saved
+      and @has_progress_of(earlier)
+      and every at, desk in earlier.desks { @desks[at].policy.text == desk.policy.text }
+  }
 }
 
 pub fn App.new(campaign: [Level], seed: Int) -> App {

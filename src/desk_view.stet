@@ -19,6 +19,8 @@ const max_policy_rows = 4
 const full_height_of_losses = 17
 
 pub fn show(edit app: App) {
+  claim app.notes_changes_since(old app)
+
   ui.intercept_keys(event => not is_command(event) and app.edit_wording(event))
   if ui.is_pressed(:char('!')) { app.take_hint() }
   if ui.is_pressed(:char('=')) { app.toggle_chart() }

@@ -32,6 +32,13 @@ claim never uses Hidden.open except [Level.intention, Level.first_impression]
 claim never uses App.saved except [SaveFolder.save]
 claim never uses App.restored except [save_folder.open]
 
+// The disk is reached only to open the career and to save it, and not at all with --no-save.
+claim never uses files except [save_folder.open, SaveFolder.save]
+
+claim before save_folder.open(_, _) {
+  any cli.read<Options>(_, _, _, _, _) returned options { not options.no_save }
+}
+
 // Only a real save counts as one.
 claim never uses App.note_save except [SaveFolder.save]
 
@@ -69,6 +76,14 @@ fn run_on_screen(edit app: App, folder: SaveFolder?) -> u8 {
 
 // A frame is painted only after this returns, so what's due is saved before she sees it.
 fn show_and_save(edit app: App, folder: SaveFolder?) {
+  claim if folder is not none {
+    app.save_state is not :due
+      and (app.has_progress_of(old app) or app.save_state is :failed or SaveFolder.save returned _)
+  }
+
+  // What's saved is the career that she's about to see.
+  claim every SaveFolder.save(_, kept) returned _ { identical(app, kept) }
+
   view.show(edit app)
   if app.save_state is :due and folder is some(open) {
     open.save(edit app) catch _ {}  // The app has noted the failure, and play goes on.
@@ -77,6 +92,10 @@ fn show_and_save(edit app: App, folder: SaveFolder?) {
 
 // Returns false, and says so, if there's something to save and that fails.
 fn save_on_stopping(edit app: App, folder: SaveFolder?) -> Bool {
+  claim if folder is not none and (old app).save_state is not :saved {
+    result == SaveFolder.save returned _
+  }
+
   open = folder else return true
   if app.save_state is :saved { return true }
   open.save(edit app) catch e {

@@ -1,7 +1,7 @@
 // The folder that holds the career between runs.
 import io
 import settings
-import ./app { App }
+import ./app { App, SaveState }
 import ./saved
 
 const file_name = "career"
@@ -30,6 +30,17 @@ Trouble is Shown {
 
 // Returns the folder and the career that's saved in it, which is `fresh` if there was none.
 pub fn open(take fresh: App, seed: Int) -> (SaveFolder, App) fails Trouble {
+  // The save is read under the lock, and written only if it was missing or has been restored.
+  claim before read_career(_, _) { io.Folder.lock returned _ }
+  claim before io.Folder.save(_, _, _, _, _) { read_career returned _ }
+
+  // She gets the career that was read, if there was one.
+  claim if succeeds {
+    any read_career(_, _) returned found {
+      found is not some(kept) or result.1.has_progress_of(kept)
+    }
+  }
+
   path = location() else fail Trouble.no_home
   folder = io.Folder.open_or_create(path) catch e { fail Trouble.nowhere(e) }
   lock = folder.lock(lock_wait) catch e {
@@ -59,6 +70,16 @@ fn location() -> Path? {
 
 // Returns none if there's no save.
 fn read_career(folder: io.Folder, seed: Int) -> App? fails Trouble {
+  claim if succeeds and result is none {
+    any io.Folder.read(_, _, _) failed error { error.reason is :missing }
+  }
+
+  claim if succeeds and result is some(app) {
+    any io.Folder.read(_, _, _) returned contents {
+      saved.decode(contents) is some(career) and app.is_saved_as(career)
+    }
+  }
+
   contents = folder.read(file_name) catch e {
     if e.reason is :missing { return none }
     fail Trouble.unreadable(e)
@@ -70,6 +91,13 @@ fn read_career(folder: io.Folder, seed: Int) -> App? fails Trouble {
 
 // A signal doesn't cut this short.
 pub fn SaveFolder.save(self, edit app: App) {
+  claim app.has_progress_of(old app)
+  claim app.save_state == if succeeds { SaveState.saved } else { SaveState.failed }
+  claim if succeeds { io.Folder.save returned _ }
+  claim before io.Folder.save(_, _, written, _, _) {
+    saved.decode(written) is some(career) and (old app).is_saved_as(career)
+  }
+
   contents = saved.encode(app.saved())
   as_cleanup(() => @write(contents)) catch e {
     app.note_save(has_succeeded: false)

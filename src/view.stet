@@ -25,6 +25,9 @@ pub fn show(edit app: App) {
   claim app.carries_on(old app)
   claim before Game.replayed(_, _) { ui.is_pressed(key: :char('r')) returned true }
 
+  // Whatever a screen changes is marked to be saved.
+  claim app.notes_changes_since(old app)
+
   // Nor can a screen sound out the firm on the quiet, even with a copy of the game.
   claim before Game.take_hint(_) { ui.is_pressed(key: :char('!')) returned true }
   claim before Game.sail(_, _) { ui.is_pressed(key: :enter) returned true }
@@ -55,6 +58,8 @@ fn title_bar(app: App) {
 }
 
 fn show_screen(edit app: App) {
+  claim app.notes_changes_since(old app)
+
   // A key buys one hint or one season, so there's none to spare for a trial run on a copy.
   claim Game.take_hint.calls.size <= 1
   claim Game.sail.calls.size <= 1

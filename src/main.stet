@@ -99,7 +99,7 @@ fn save_on_stopping(edit app: App, folder: SaveFolder?) -> Bool {
   open = folder else return true
   if app.save_state is :saved { return true }
   open.save(edit app) catch e {
-    Log.line("small-print: your latest play was not saved: {e}")
+    Log.line("small-print: Not saved, so your latest play is lost: {e}")
     return false
   }
 

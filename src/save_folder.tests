@@ -265,7 +265,7 @@ test "a signal doesn't cut a save short" {
     set_disk_fault(:slow(500ms))
     _ = press(game, each("tea!", "tea{control_c}"), "")
     game.signal(:hup)
-    expect game.wait_for_exit(5s) is not none and not game.stderr().contains("not saved")
+    expect game.wait_for_exit(5s) is not none and not game.stderr().contains("Not saved")
     set_disk_fault(:ok)
     _ = press(launch(), "\r", "Pay for tea.")
   })
@@ -280,7 +280,8 @@ test "if the disk is still full when she stops, it says so, and the last save st
     expect press(game, "!", "Hint: cargo? cargo?").contains("Not saved")
     _ = press(game, escape, "Not saved")
     game.type_text(keys)
-    expect game.wait_for_exit(2s) == exit_code and game.terminal_output().contains("was not saved")
+    expect game.wait_for_exit(2s) == exit_code
+      and game.terminal_output().contains("small-print: Not saved")
 
     expect quit(launch("Not saved")) == 1
     set_disk_fault(:ok)

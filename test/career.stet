@@ -1,0 +1,97 @@
+// Plays the built program, PROGRAM, through several runs, with real terminals, signals and locks.
+//
+// Keep this to what a simulated machine can't show. The rest is in src/save_folder.tests.
+import exec
+import net
+import settings
+import tasks
+import extra/tui
+
+const down = "\x1b[B"
+
+// `screen` is a terminal emulator, on which the program's output is played.
+type Run { child: exec.Child, screen: tui.Pane }
+
+fn start(state_home: Setting = "state") -> Run {
+  program = settings.program("PROGRAM") else panic("PROGRAM isn't set")
+  options = exec.Start {
+    input: :terminal,
+    output: :terminal,
+    error: :terminal,
+    rows: 24,
+    columns: 80,
+    settings: [exec.EnvVar { name: "XDG_STATE_HOME", value: state_home }],
+    input_permit: exec.any_input(),
+  }
+
+  :started(child) = exec.start(program, options) else panic("it didn't start")
+  Run { child, screen: tui.Pane.new(80, 24, 0) }
+}
+
+fn Run.text(self) -> Text { @screen.frame(0).text() }
+
+// Types the keys, and waits for the screen to show `text`.
+fn Run.press(edit self, keys: Str, text: Str) {
+  terminal = Exec.stream(@child, :input) else panic("it has no terminal")
+  terminal.add(keys.bytes)
+  while not @text().contains(text) {
+    output = tasks.limit_waits(10s, () => terminal.next()) catch _ { none }
+    _ = @screen.push(output else panic("it didn't show {text}, but {@text()}"))
+  }
+}
+
+fn Run.kill(take self) { _ = exec.stop(take @child, :kill, 5s) }
+
+fn Run.close_terminal(take self) {
+  terminal = Exec.stream(@child, :input) else panic("it has no terminal")
+  Net.close(terminal)
+  _ = exec.wait_for_end(take @child)
+}
+
+fn keeps_a_desk() {
+  var first = start()
+  first.press("", "0 levels won")
+  first.press("\rfood\r", "at sea")
+  first.kill()
+
+  var second = start()
+  second.press("", "in season 2")
+  second.press("\r", "8 of 11 right")
+
+  var rival = start(), stranger = start("other")
+  rival.press("", "another running copy")
+  stranger.press("", "0 levels won")
+
+  second.press(" silk", "All 11 right")
+  second.close_terminal()
+
+  var third = start()
+  third.press("", "in season 2")
+  third.press("\r\r\r\r", "Won in 2 seasons, unaided")
+}
+
+fn opens_quickly_after_200_commissions() {
+  var run = start("long")
+  run.press("", "0 levels won")
+  run.press("{down.repeat(12)}\r", "Commission No. 1 ")
+  for number in 1..=200 {
+    // The chart shows only once all of the hints have.
+    run.press("{"!".repeat(7)}=", "A red capital is wrong.")
+    wording = run.text().lines()[1].trim_prefix(" Hint: ").trim() + "\r\r\r\r"
+    run.press(wording, "Commission No. {number + 1} ")
+    run.press("", "CARGOES")
+  }
+
+  run.kill()
+  started = Clock.monotonic()
+  var again = start("long")
+  again.press("", "200 levels won")
+  took = Clock.monotonic() - started
+  if took > 1s { panic("it took {took} to open") }
+  Console.print("it took {took} to open")
+}
+
+fn main() {
+  keeps_a_desk()
+  opens_quickly_after_200_commissions()
+}

@@ -6,7 +6,9 @@ import server/scenarios {
   wait, write_file,
 }
 import ./campaign
+import ./level { Level }
 import ./main
+import ./policy { Policy }
 
 with scenarios
 
@@ -108,6 +110,25 @@ test "a replay and its record are kept" {
     expect won.contains(
       "record: 2 seasons, unaided, the first time, and 2 words at best\n food silk"
     )
+  })
+}
+
+test "a commission's shortest wording outlasts longer replays and a restart" {
+  (intention, shortest) = ("food also crates also luxury", "food luxury also crates")
+  level = Level("Commission No. 1", "", "", Policy(intention), Policy("food also crates"), 5)
+  var career = App(campaign.levels(), 1).saved()
+  career.desks[12] = App([level], 1).saved().desks[0]
+  career.last_opened = 12
+  in_scene(() => {
+    write_file(save_path, saved.encode(career))
+    game = launch()
+    expect not press(game, "\r{intention}{season}{escape}", "1 level won").contains("★")
+    _ = press(game, "\rr{shortest}{season}{escape}", "★ 4")
+    _ = press(game, "\rr crates also luxury food{season}r{intention}{season}", "best\n {shortest}")
+
+    again = relaunch(game, "★ 4")
+    _ = press(again, "\r", "4 words at best\n {shortest}")
+    expect quit(again) == 0 and saved.decode(save_contents())?.desks.size == 14
   })
 }
 

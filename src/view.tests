@@ -500,11 +500,20 @@ test "whatever she does, the policy is what's typed and no mark changes" (action
   _ = player.press("\rfood ")
   for action in actions {
     before = player.app.desks.map(desk => desk.game.cases)
+    (open, was_at_win) = (player.app.current, player.app.screen is :victory)
     player.act(action)
     for at, cases in before {
       desk = player.app.desks[at]
       expect desk.policy.text == desk.editor.text()
-      expect desk.game.cases[..cases.size] == cases
+
+      // A text is many keys, so it may reach the screen of a win and press r there.
+      may_be_replay = if action is :text(text) {
+        text.contains("r") and desk.has_been_won()
+      } else {
+        was_at_win and at == open
+      }
+
+      expect may_be_replay or desk.game.cases[..cases.size] == cases
     }
   }
 }
@@ -571,6 +580,7 @@ test "r starts a won level again, and the first win stands" {
   expect desk.contains("Season 1")
     and desk.contains("0 of 2 words")
     and desk.contains(" of 8 right")
+  expect not desk.contains("food silk")
   expect not desk.contains("Hint") and player.app.desk().game.cases != opening
 
   list = player.press("!{escape}")

@@ -39,6 +39,10 @@ pub type App {
     every case in voyage.incidents { case.mark == @desks[@current].game.intends(case.loss) }
   }
   claim every method { @carries_on(old self) }
+  // Nothing but a replay clears a desk, even one that's won.
+  claim every method except [replay] {
+    every at, desk in (old self).desks { @desks[at].game.carries_on(desk.game) }
+  }
   claim every method except [note_save] { @notes_changes_since(old self) }
 
 // Every level keeps its place, its intention and its record, and its marks until it's won.
@@ -185,6 +189,8 @@ pub fn App.hurry_voyage(edit self) {
 // Starts the level again, if this is the screen of its win.
 pub fn App.replay(edit self) {
   claim @desks.size == old @desks.size
+  claim if old @screen is not :victory { identical(self, old self) }
+  claim every at, desk in (old self).desks { at == old @current or identical(@desks[at], desk) }
 
   if @screen is not :victory { return }
   @desks[@current].replay(@rng.below(Int.max_value()))

@@ -32,6 +32,7 @@ pub type Desk {
     @record is some(record) and record.shortest.word_count() <= @policy.word_count()
   }
   claim every method { @carries_on(old self) }
+  claim every method except [replay] { @game.carries_on(old @game) }
 
 // It's the same level, the record is no worse, and only a game that was won has been cleared.
 pub spec fn Desk.carries_on(self, earlier: Desk) -> Bool {

@@ -23,7 +23,7 @@ const min_rows = 24
 pub fn show(edit app: App) {
   // No screen or key replaces a level, or spoils a record. Only `r` clears a desk, after its win.
   claim app.carries_on(old app)
-  claim before Game.replayed(_, _) { ui.is_pressed(key: :char('r')) returned true }
+  claim before App.replay(_) { ui.is_pressed(key: :char('r')) returned true }
 
   // Whatever a screen changes is marked to be saved.
   claim app.notes_changes_since(old app)
@@ -33,7 +33,7 @@ pub fn show(edit app: App) {
   claim before Game.sail(_, _) { ui.is_pressed(key: :enter) returned true }
   claim never uses Game.take_hint except [show_screen]
   claim never uses Game.sail except [show_screen]
-  claim never uses Game.new except [App.sail, Game.replayed]
+  claim never uses Game.new except [App.sail, App.replay]
 
   ui.with_size((columns, rows) => {
     title_bar(app)

@@ -45,12 +45,14 @@
 - A level opens with four losses to pay and four to refuse. They also fit a simpler, wrong wording.
 - A season brings three claims, or all that there are if that's fewer. They show different mistakes
   where they can.
-- The losses and the commissions are drawn afresh for each career. The twelve intentions stay the same.
+- The losses and the commissions are drawn afresh for each career. The twelve intentions stay the
+  same.
 - The first hint shows the outline of the firm's wording, and each later one fills in a word. Hints
   cost nothing, but the result counts them beside the seasons.
 - The firm's wording is shown in full after a win. A replay's desk doesn't show it, or the record.
 - Leaving a level keeps its desk as it was. Winning the last commission adds another.
-- Moving through the list doesn't open a level, so it doesn't change which is chosen in the next run.
+- Moving through the list doesn't open a level, so it doesn't change which is chosen in the next
+  run.
 - Opening a level and starting a replay are saved at once, and showing the rules counts as leaving
   the desk. Stopping with nothing left to save can't fail.
 - A save is damaged if its checksum is wrong, or if it holds what play couldn't have led to: an

@@ -41,6 +41,30 @@ back in English.
 | `!` | take a hint |
 | `?` | show the rules |
 | Esc | go to the list of levels, where `q` quits |
+| `r` | on the screen of a win, play that level again |
+
+## Records and replays
+A level's record is the seasons and hints of your first win, and your shortest winning wording, the
+earlier one on a tie. The list shows the first win, and then ★ and the length of your shortest if
+that's under the allowance.
+
+A replay has the same intention and allowance, new opening losses, a blank wording, season 1 and no
+hints. It can only shorten the record's wording, and winning it adds no commission. The level still
+counts as won, and opens on the replay until that's won too.
+
+## Saving
+Your career is kept in the folder `small-print` under `$XDG_STATE_HOME`, or under `~/.local/state`
+if that isn't set. Remove the folder to start a new career. With `--no-save`, the game starts afresh
+and reads and writes no save.
+
+A hint, a season, a win or a replay is saved before you see it. Your wording is saved then too, and
+when you leave the desk, press Ctrl-C, send SIGTERM or close the terminal. A kill loses at most your
+typing since the last save. So does a SIGTERM while the terminal has stopped taking output.
+
+The game doesn't start if the save is damaged or unreadable, if another copy has it open, or if
+there's nowhere to save. It says why, exits with 1, and leaves the save alone. If a save fails
+during play, every screen says "Not saved" until one succeeds. Stopping tries once more, and if that
+fails too, it says so and `q` exits with 1.
 
 ## What's proved
 The proofs are about calls that return, so they don't rule out a panic.
@@ -73,13 +97,15 @@ The proofs are about calls that return, so they don't rule out a panic.
   for the twelve written ones, and at run time for a commission.
 
 **The hidden intention**
-- No screen or key changes a level's intention, or takes back a mark, a hint, a season or a win.
+- No screen or key changes a level's intention. None takes back a mark, a hint, a season or a win,
+  except that `r` on the screen of a win clears that desk.
 - Every mark agrees with the intention, on the desk and at sea. Putting a mark into words, as in
   "The firm agrees", is only tested.
-- Once a level is made, its intention is read only to choose and mark at most eight opening losses,
-  to sail, to give hints, and to show it once the level is won. The compiler checks that list, and
-  refuses a call of any second reader that's added to src/hidden.stet. It wouldn't notice a read
-  that isn't a call, such as `==` or a field that's been made public.
+- Once a level is made, its intention is read only to choose and mark at most eight opening losses
+  for each attempt, to sail, to give hints, to show it once the level is won, to save it and to
+  check a save. The compiler checks that list, and refuses a call of any second reader that's added
+  to src/hidden.stet. It wouldn't notice a read that isn't a call, such as `==` or a field that's
+  been made public. That the save shows no words is only tested.
 - A new level keeps its intention only in hiding. A new game holds nothing else that depends on it
   but the opening losses, and the state of the random numbers that chose them.
 - A hint is taken only after `!`, and the fleet sails only after Enter. Drawing a screen takes at
@@ -90,6 +116,28 @@ The proofs are about calls that return, so they don't rule out a panic.
   that compare the desk, the chart, the rules, the sea and the list of levels at 80 by 24, after
   each hint and each of up to six seasons. They try generated pairs, each term of each written
   level, and each term of the vocabulary. A level's title, brief and advice are clues on purpose.
+
+**Records and replays**
+- A record's wording wins its level, even if it came from a save. The first win sets the record. A
+  later one changes only the wording, and just when it's shorter.
+- A replay keeps the level and the record, and starts with a blank wording, no seasons and no hints.
+  That its losses are drawn afresh is only tested.
+- Only the first win of the newest commission adds another. "Next level" opens the next that has
+  never been won.
+
+**Saving**
+- A save holds every level, mark, season, hint, wording, win and record, and the last level opened.
+  Its bytes read back the same, and a career that's restored has just what its save held. That a
+  save from fair play is always accepted is only tested.
+- In a career that's restored, every mark agrees with its intention, and every win is a real one.
+  That the other kinds of damage are refused is only tested.
+- When a key changes a game, a record or the last level opened, the career is saved, or the failure
+  noted, before the screen's code returns. Stopping tries to save any wording that's left. That a
+  frame is painted only after that, that it says "Not saved", that leaving a desk saves its wording,
+  and that each way of stopping gets as far as saving are only tested.
+- No save is written until the folder has been locked, and the save has been restored or found to be
+  missing. With `--no-save`, no file is touched. That the lock keeps out other copies to the end,
+  and that a kill or a power cut leaves a whole save, are only tested.
 
 Also only tested: all that's drawn, the other keys, that no word of an intention can be struck out,
 that no written level has a shorter winner (by a search of every shorter wording), and how

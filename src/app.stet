@@ -40,15 +40,18 @@ pub type App {
   }
   claim every method { @carries_on(old self) }
   // Nothing but a replay clears a desk, even one that's won.
-  claim every method except [replay] {
-    every at, desk in (old self).desks { @desks[at].game.carries_on(desk.game) }
-  }
+  claim every method except [replay] { @keeps_games_of(old self) }
   claim every method except [note_save] { @notes_changes_since(old self) }
 
 // Every level keeps its place, its intention and its record, and its marks until it's won.
 pub spec fn App.carries_on(self, earlier: App) -> Bool {
   earlier.desks.size <= @desks.size
     and every at, desk in earlier.desks { @desks[at].carries_on(desk) }
+}
+
+pub spec fn App.keeps_games_of(self, earlier: App) -> Bool {
+  earlier.desks.size <= @desks.size
+    and every at, desk in earlier.desks { @desks[at].game.carries_on(desk.game) }
 }
 
 // Only what can wait has changed, which is the wordings and all that isn't saved.

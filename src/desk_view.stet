@@ -19,6 +19,7 @@ const max_policy_rows = 4
 const full_height_of_losses = 17
 
 pub fn show(edit app: App) {
+  claim app.carries_on(old app) and app.keeps_games_of(old app)
   claim app.notes_changes_since(old app)
 
   ui.intercept_keys(event => not is_command(event) and app.edit_wording(event))

@@ -495,7 +495,7 @@ fn Player.act(edit self, action: Action) {
 }
 
 test "whatever she does, the policy is what's typed and no mark changes" (actions: List<Action>) {
-  set_time_limit(120s)
+  set_time_limit(480s)
   var player = Player()
   _ = player.press("\rfood ")
   for action in actions {

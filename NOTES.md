@@ -1,9 +1,7 @@
 # Notes
 
 ## Open questions about the spec
-- Is a full disk "nowhere to save" if there's a career already? The ticket's eighth case has a next
-  run with no word of room being made, so for now that career opens, and says "Not saved". A new
-  career on a full disk doesn't start, and nor does any career in a folder that can't be written.
+None.
 
 ## Rules that must always hold
 1. A claim is decided by what I wrote and nothing else, and I'm shown the words that decided it.
@@ -24,6 +22,9 @@
 12. The game never writes over a save that it couldn't read, or that another copy has open.
 13. A desk is only ever cleared by `r` on the screen of its win.
 14. A text editor doesn't show me an unwon intention in words.
+15. Every word that a hint shows is the firm's word in that place.
+16. Each hint after the first fills in just one blank, and gives me a word that I haven't got if any
+    blank holds one.
 
 ## Other rules that a player would notice
 - Every cargo, lost to every cause, in every packing is a possible loss.
@@ -47,8 +48,13 @@
   where they can.
 - The losses and the commissions are drawn afresh for each career. The twelve intentions stay the
   same.
-- The first hint shows the outline of the firm's wording, and each later one fills in a word. Hints
-  cost nothing, but the result counts them beside the seasons.
+- Hints cost nothing, but the result counts them beside the seasons. With no blank left, `!` counts
+  nothing.
+- A hint goes by the wording as it is when she presses `!`, and its blank stays filled whatever she
+  types later. A word that an earlier hint showed isn't one that she's got until she types it.
+- If the firm uses a word twice, those are two blanks, and a hint fills one of them.
+- A save from before hints went by the wording opens with the blanks that it showed then, which are
+  the leftmost.
 - The firm's wording is shown in full after a win. A replay's desk doesn't show it, or the record.
 - Leaving a level keeps its desk as it was. Winning the last commission adds another.
 - Moving through the list doesn't open a level, so it doesn't change which is chosen in the next
@@ -57,7 +63,9 @@
   the desk. Stopping with nothing left to save can't fail.
 - A save is damaged if its checksum is wrong, or if it holds what play couldn't have led to: an
   intention that's unreadable or isn't the allowance's length, a wrong or repeated mark, too many or
-  too few losses for the seasons, more hints than there are, a win or a record that isn't one, or
-  commissions that weren't won in turn.
+  too few losses for the seasons, more hints than there are, filled blanks that its hints couldn't
+  have given, a win or a record that isn't one, or commissions that weren't won in turn.
+- A career that's already on a full disk opens, and says "Not saved". A new career on a full disk
+  doesn't start, and nor does any career in a folder that can't be written.
 - If the save's folder is removed or moved during play, that copy says "Not saved", and doesn't make
   it again. An empty `XDG_STATE_HOME` counts as not set.

@@ -1,6 +1,6 @@
 import ./campaign { levels }
 import ./policy { Policy }
-import ./saved { SavedRecord }
+import ./saved { SavedGame, SavedRecord }
 
 fn App.open(edit self, at: Size) {
   @open_menu()
@@ -99,6 +99,12 @@ type Forgery =
   | negative_seasons
   | endless_seasons
   | extra_hint
+  | extra_hint_in_an_old_save
+  | hint_without_a_blank
+  | blank_without_a_hint
+  | blank_filled_twice
+  | joiner_filled
+  | no_such_blank
   | win_without_a_season
   | win_without_a_record
   | wrong_winner
@@ -112,6 +118,11 @@ type Forgery =
   | commission_not_earned
   | no_commissions
   | no_such_level_opened
+
+fn SavedGame.set_hints(edit self, hints: Size, take filled: List<Size>?) {
+  @hints = hints
+  @filled = filled
+}
 
 fn forge(edit career: SavedCareer, forgery: Forgery) {
   edit desks = career.desks
@@ -129,7 +140,13 @@ fn forge(edit career: SavedCareer, forgery: Forgery) {
     :seasons_without_claims => desks[1].game.seasons = 4
     :negative_seasons => desks[0].game.seasons = Int.min_value()
     :endless_seasons => desks[1].game.seasons = Int.max_value()
-    :extra_hint => desks[1].game.hints = 5
+    :extra_hint => desks[1].game.set_hints(5, [0, 1, 2, 3])
+    :extra_hint_in_an_old_save => desks[1].game.set_hints(5, none)
+    :hint_without_a_blank => desks[1].game.set_hints(3, [0])
+    :blank_without_a_hint => desks[1].game.set_hints(each(0, 1), [0])
+    :blank_filled_twice => desks[1].game.set_hints(3, [0, 0])
+    :joiner_filled => desks[5].game.set_hints(2, [1])
+    :no_such_blank => desks[1].game.set_hints(2, [3])
     :win_without_a_season => desks[12].game.seasons = 0
     :win_without_a_record => desks[0].record = none
     :wrong_winner => desks[0].wording = "food wool"

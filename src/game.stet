@@ -25,6 +25,8 @@ pub type Game {
   // How many seasons have been sailed.
   pub readonly seasons: Int = 0,
   pub readonly hints: Size = 0,
+  // The blank that each hint after the first filled in, as a position among the intention's words.
+  pub readonly filled: List<Size> = [],
   pub readonly is_won: Bool = false,
 }
   // The firm never changes its mind, and every mark on the desk is what it intends.
@@ -36,6 +38,7 @@ pub spec fn Game.carries_on(self, earlier: Game) -> Bool {
   @has_level_of(earlier)
     and earlier.cases.is_prefix_of(@cases)
     and @hints >= earlier.hints
+    and earlier.filled.is_prefix_of(@filled)
     and @seasons >= earlier.seasons
     and (@is_won or not earlier.is_won)
 }
@@ -173,13 +176,16 @@ pub fn Game.max_hints(self) -> Int {
   1 + @level.intention().known_words().count(word => blank_kind(word) is not none)
 }
 
-fn Game.has_more_hints(self) -> Bool { @hints < @max_hints() }
-
 pub fn Game.take_hint(edit self) {
-  claim identical(self, Game { ..old self, hints: @hints })
+  claim identical(self, Game { ..old self, hints: @hints, filled: @filled })
   claim @hints - old @hints == Int(old @hints <= secrets_in(@level.intention().known_words()))
 
-  if @has_more_hints() { @hints += 1 }
+  if @hints > 0 {
+    at = blanks_left(@level.intention().known_words(), @filled).first() else return
+    @filled.push(at)
+  }
+
+  @hints += 1
 }
 
 // Returns nothing before the first hint.
@@ -191,24 +197,18 @@ pub fn Game.glimpses(self) -> List<Glimpse> {
     result.count(glimpse => glimpse is :shown(word) and is_secret(word)) < @hints
   }
 
-  // A hint never lies, and the blanks are filled in from the left.
+  // A hint never lies, and a blank shows its word just when a hint has filled it in.
   claim if @hints > 0 {
     intended = @level.intention().known_words()
     result.size == intended.size
-      and every at, glimpse in result { is_hint_of(intended, at, @hints, glimpse) }
+      and every at, glimpse in result { is_hint_of(intended, at, @filled, glimpse) }
   }
 
-  var glimpses = List<Glimpse>(), blanks = 0
+  var glimpses = List<Glimpse>()
   if @hints == 0 { return glimpses }
-  known = @level.intention().known_words()
-  for at, word in known {
-    invariant glimpses.size == at and blanks == secrets_in(known[..at])
-    invariant glimpses.count(glimpse => glimpse is :shown(shown) and is_secret(shown))
-      == min(blanks, @hints - 1)
-
-    if blank_kind(word) is some(kind) {
-      blanks += 1
-      glimpses.push(if blanks < @hints { :shown(word) } else { :blank(kind) })
+  for at, word in @level.intention().known_words() {
+    if blank_kind(word) is some(kind) and not @filled.has(at) {
+      glimpses.push(:blank(kind))
     } else {
       glimpses.push(:shown(word))
     }
@@ -224,13 +224,19 @@ spec fn is_secret(word: Word) -> Bool {
 
 spec fn secrets_in(intended: [Word]) -> Int { intended.count(word => is_secret(word)) }
 
-spec fn is_hint_of(intended: [Word], at: Int, hints: Int, glimpse: Glimpse) -> Bool {
+spec fn is_hint_of(intended: [Word], at: Int, filled: [Size], glimpse: Glimpse) -> Bool {
   word = intended.get(at) else return false
-  if is_secret(word) and secrets_in(intended[..at + 1]) >= hints {
+  if is_secret(word) and not filled.has(at) {
     word is :term(term) and glimpse == :blank(term.kind())
   } else {
     glimpse == :shown(word)
   }
+}
+
+// Returns the positions of the blanks that haven't been filled in, from the left.
+fn blanks_left(intended: [Word], filled: [Size]) -> List<Size> {
+  positions = List.filled_by(intended.size, at => Size(at))
+  positions.filter(at => blank_kind(intended[at]) is not none and not filled.has(at))
 }
 
 // Returns none for a word that's part of the outline, which is a joiner or `all`.
@@ -249,6 +255,7 @@ pub spec fn Game.is_saved_as(self, saved: SavedGame) -> Bool {
     and saved.cases == @cases
     and saved.seasons == @seasons
     and saved.hints == @hints
+    and filled_in(saved, @level.intention().known_words()) == @filled
     and saved.is_won == @is_won
 }
 
@@ -266,6 +273,7 @@ pub fn Game.saved(self) -> SavedGame {
     seasons: @seasons,
     hints: @hints,
     is_won: @is_won,
+    filled: @filled,
   }
 }
 
@@ -279,7 +287,11 @@ pub fn Game.restored(saved: SavedGame, seed: Int) -> Game? {
   if not saved.cases.all(case => case.is_settled_by(intention)) { return none }
   if not has_cases_for_its_seasons(saved) { return none }
 
-  game = Game {
+  intended = intention.known_words()
+  filled = filled_in(saved, intended)
+  if filled.size != max(saved.hints - 1, 0) or not could_be_filled(intended, filled) { return none }
+
+  Game {
     level: Level(
       saved.title, saved.brief, saved.advice, intention, first_impression, saved.allowance,
     ),
@@ -287,10 +299,25 @@ pub fn Game.restored(saved: SavedGame, seed: Int) -> Game? {
     cases: saved.cases,
     seasons: saved.seasons,
     hints: saved.hints,
+    filled,
     is_won: saved.is_won,
   }
+}
 
-  if game.hints <= game.max_hints() { game } else { none }
+// A save that doesn't list its filled blanks is from when hints always took the leftmost.
+fn filled_in(saved: SavedGame, intended: [Word]) -> List<Size> {
+  saved.filled else blanks_left(intended, []).first_items(max(saved.hints - 1, 0))
+}
+
+// Each was still a blank when its turn came, and the leftmost that held its word.
+fn could_be_filled(intended: [Word], filled: [Size]) -> Bool {
+  for turn, at in filled {
+    word = intended.get(at) else return false
+    blanks = blanks_left(intended, filled[..turn])
+    if blanks.first_where(blank => intended[blank] == word) != at { return false }
+  }
+
+  true
 }
 
 // There's a full opening stack, and then some new claims for each season that wasn't won.

@@ -93,7 +93,16 @@ test "hints show the outline, then one term at a time, and then run out" {
   game.take_hint()
   expect game.glimpses() == [food, joiner, :blank(:cause)]
   game.take_hint()
-  expect game.glimpses() == [food, joiner, rats] and not game.has_more_hints()
+  expect game.glimpses() == [food, joiner, rats] and game.hints == game.max_hints()
   game.take_hint()
   expect game.hints == 3
+}
+
+test "a save is refused if a repeated word's second blank was filled before its first" {
+  var saved = game_of("tea fire also tea rats", "tea fire", 5).saved()
+  saved.hints = 3
+  saved.filled = [0, 3]
+  expect Game.restored(saved, 1) is not none
+  saved.filled = [3, 0]
+  expect Game.restored(saved, 1) is none
 }

@@ -97,6 +97,25 @@ test "a desk is kept, however the game is stopped" {
   })
 }
 
+// The game wrote this before saves listed their filled blanks. Level 1 is won with two hints, level
+// 2 has had one, and level 6 has had three, under the wording "food except neglect".
+const old_career: [u8] = embed "../test/old_career.bin"
+
+test "an old save opens with the hints that it showed, and goes on from them" {
+  in_scene(() => {
+    write_file(save_path, old_career)
+    game = launch("won in 1 season, with 2 hints")
+    _ = press(game, "\r", "Hint: food except neglect unless packing?")
+
+    again = relaunch(game, "1 level won")
+    _ = press(again, "\r", "Hint: food except neglect unless packing?")
+    _ = press(again, "!", "Hint: food except neglect unless sealed")
+    _ = press(again, " unless sealed{season}", "Won in 1 season, with 4 hints")
+    _ = press(again, escape, "2 levels won")
+    _ = press(again, "{"\x1b[A".repeat(4)}\r", "Hint: cargo? cause? cause?")
+  })
+}
+
 test "a replay and its record are kept" {
   in_scene(() => {
     game = launch()

@@ -22,6 +22,8 @@ pub data SavedGame {
   seasons: Int,
   hints: Size,
   is_won: Bool,
+  // None in a save from before these were kept.
+  filled: List<Size>? = none,
 }
 
 const checksum_size = 4

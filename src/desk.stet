@@ -108,7 +108,7 @@ pub fn Desk.complete_word(edit self) {
   })
 }
 
-pub fn Desk.take_hint(edit self) { @game.take_hint() }
+pub fn Desk.take_hint(edit self) { @game.take_hint(@policy) }
 
 // Afterward the first loss that the wording gets wrong is selected, if there is one.
 pub fn Desk.sail(edit self) -> Outcome {

@@ -176,13 +176,16 @@ pub fn Game.max_hints(self) -> Int {
   1 + @level.intention().known_words().count(word => blank_kind(word) is not none)
 }
 
-pub fn Game.take_hint(edit self) {
+// Fills in the leftmost blank whose word isn't in her wording, or else the leftmost of all.
+pub fn Game.take_hint(edit self, wording: Policy) {
   claim identical(self, Game { ..old self, hints: @hints, filled: @filled })
   claim @hints - old @hints == Int(old @hints <= secrets_in(@level.intention().known_words()))
 
   if @hints > 0 {
-    at = blanks_left(@level.intention().known_words(), @filled).first() else return
-    @filled.push(at)
+    (intended, got) = (@level.intention().known_words(), wording.known_words())
+    blanks = blanks_left(intended, @filled)
+    leftmost = blanks.first() else return
+    @filled.push(blanks.first_where(at => not got.has(intended[at])) else leftmost)
   }
 
   @hints += 1

@@ -97,6 +97,19 @@ test "a desk is kept, however the game is stopped" {
   })
 }
 
+test "hints are kept as they showed, though the wording that chose them has gone" {
+  hint = "Hint: cargo? except cause? unless sealed"
+  in_scene(() => {
+    game = launch()
+    _ = press(game, "{down.repeat(5)}\rfood except neglect!!", hint)
+    _ = press(game, "\x15food?", "How to play")  // Ctrl-U erases the wording.
+
+    again = relaunch(game, "q quit")
+    expect press(again, "\r", hint).contains("1 of 5 words")
+    _ = press(again, "!", "Hint: cargo? except neglect unless sealed")
+  })
+}
+
 // The game wrote this before saves listed their filled blanks. Level 1 is won with two hints, level
 // 2 has had one, and level 6 has had three, under the wording "food except neglect".
 const old_career: [u8] = embed "../test/old_career.bin"

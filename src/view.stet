@@ -29,7 +29,7 @@ pub fn show(edit app: App) {
   claim app.notes_changes_since(old app)
 
   // Nor can a screen sound out the firm on the quiet, even with a copy of the game.
-  claim before Game.take_hint(_) { ui.is_pressed(key: :char('!')) returned true }
+  claim before Game.take_hint(_, _) { ui.is_pressed(key: :char('!')) returned true }
   claim before Game.sail(_, _) { ui.is_pressed(key: :enter) returned true }
   claim never uses Game.take_hint except [show_screen]
   claim never uses Game.sail except [show_screen]
@@ -65,7 +65,7 @@ fn show_screen(edit app: App) {
   claim Game.sail.calls.size <= 1
 
   // And what it buys is counted on her desk.
-  claim every Game.take_hint(game) returned _ { app.desk().game.hints == game.hints }
+  claim every Game.take_hint(game, _) returned _ { app.desk().game.hints == game.hints }
   claim every Game.sail(game, _) returned _ { app.desk().game.seasons == game.seasons }
 
   match app.screen {

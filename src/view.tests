@@ -320,6 +320,100 @@ test "hints appear above the wording, and are counted in the result" {
   expect screen_after("food silk{season}").contains("Won in 1 season, unaided")
 }
 
+// Opens a level, counting from 1, and types the wording.
+fn player_in_level(number: Int, wording: Str) -> Player {
+  var player = Player()
+  _ = player.press("{down.repeat(number - 1)}\r{wording}")
+  player
+}
+
+// Returns the line of hints after these keys.
+fn Player.hint_after(edit self, keys: Str) -> Text {
+  @press(keys).lines()[1].trim().trim_prefix("Hint: ")
+}
+
+test "a hint passes over a word that she's got, until no other is left" {
+  var player = player_in_level(1, "food")
+  expect player.hint_after("!") == "cargo? cargo?"
+  expect player.hint_after("!") == "cargo? silk"
+  expect player.hint_after("!") == "food silk"
+
+  player = player_in_level(6, "Food except NEGLECT")
+  expect player.hint_after("!!") == "cargo? except cause? unless sealed"
+  expect player.hint_after("!") == "food except cause? unless sealed"
+}
+
+test "under a blank wording, hints fill in from the left" {
+  var player = player_in_level(6, "")
+  expect player.hint_after("!!") == "food except cause? unless packing?"
+  expect player.hint_after("!") == "food except neglect unless packing?"
+}
+
+test "a group doesn't count as its members, nor they as the group" {
+  var player = player_in_level(6, "tea sugar cheese except rats")
+  expect player.hint_after("!!") == "food except cause? unless packing?"
+
+  player = player_in_level(1, "food cloth luxury")
+  expect player.hint_after("!!") == "cargo? silk"
+  player = player_in_level(2, "cloth water neglect")
+  expect player.hint_after("!!") == "cargo? cause? mould"
+}
+
+test "a half-typed word doesn't count, even while its ending is offered" {
+  var player = player_in_level(6, "food except negl")
+  expect player.app.desk().completion() == "ect"
+  expect player.hint_after("!!") == "cargo? except neglect unless packing?"
+}
+
+test "a word counts in any clause, even if the wording is unreadable and too long" {
+  var player = player_in_level(5, "fire xyzzy theft luxury except")
+  expect player.hint_after("!!") == "luxury cause? also cause?"
+
+  player = player_in_level(5, "fire xyzzy luxury also except")
+  expect player.hint_after("!!") == "cargo? theft also cause?"
+
+  player = player_in_level(12, "water also luxury except food")
+  expect player.hint_after("!!!") == "cargo? peril also cargo? sealed except cause? unless packing?"
+  expect player.hint_after("!") == "cargo? peril also cargo? sealed except cause? unless wooden"
+  expect player.hint_after("!") == "luxury peril also cargo? sealed except cause? unless wooden"
+}
+
+test "with no blank left, a hint isn't counted" {
+  var player = player_in_level(1, "silk food")
+  expect player.hint_after("!!!!") == "food silk"
+  expect player.press(season).contains("Won in 1 season, with 3 hints")
+}
+
+test "a word that the firm uses twice is two blanks" {
+  var player = player_against("tea fire also tea rats", "tea fire")
+  expect player.hint_after("\rfire!!") == "tea cause? also cargo? cause?"
+  var typist = Player { app: copy player.app, session: ui.Session.new((80, 24), options.theme) }
+  expect player.hint_after("!") == "tea cause? also tea cause?"
+  expect typist.hint_after(" tea!") == "tea cause? also cargo? rats"
+}
+
+test "a hint goes by the wording as it was at the key, and stays as the wording changes" {
+  var player = player_in_level(6, "")
+  expect player.hint_after("!food! neglect") == "cargo? except neglect unless packing?"
+  expect player.hint_after(erase_line) == "cargo? except neglect unless packing?"
+  expect player.hint_after("sealed!") == "food except neglect unless packing?"
+}
+
+test "a replay's hints start afresh, and go by its own wording" {
+  var player = player_in_level(1, "food!! silk{season}r")
+  expect player.hint_after(each("!!", "silk!!")) == "food cargo?"
+  expect player.hint_after("{erase_line}food silk{season}rfood!!") == "cargo? silk"
+}
+
+test "a commission's hints pass over her words too" {
+  var player = player_in_level(13, "")
+  intended = Policy(player.app.desk().game.saved().intention).known_words()
+  terms = intended.filter(word => word is not :joiner(_) | :term(:everything))
+  lacking = terms[terms.size - 1]
+  hint = player.hint_after("{wording_of(terms.filter(term => term != lacking))}!!")
+  expect hint.words().has(lacking.spelling()) and hint.count("?") == terms.size - 1
+}
+
 test "the rules fit the screen, and closing them goes back to the wording" {
   expect screen_after("?").contains("Any wording that decides")
     and not screen_after("?").contains("…")
@@ -653,7 +747,8 @@ fn Player.has_been_told_as_much(self, other: Player) -> Bool {
 
 test "two intentions look the same on every screen, until a hint tells them apart" {
   var (first, second) = twins()
-  for keys in ["", "\r", "fo", "\t", down, "=", "?", "\r=", "\r", "\r", "\r", "!!!", "=", escape] {
+  hints = "!!{erase_line}!food "  // The outline, then "silk", and then "food".
+  for keys in ["", "\r", "fo", "\t", down, "=", "?", "\r=", "\r", "\r", "\r", hints, "=", escape] {
     _ = (first.press(keys), second.press(keys))
     expect first.look().runs() == second.look().runs()
   }
@@ -730,6 +825,18 @@ test "a hint doesn't show whether the larder's let-out is sealed or wooden" {
   pair.look_around()
 }
 
+test "a hint that passes over her words doesn't show which of them is where" {
+  set_time_limit(120s)
+  var pair = Pair {
+    first: player_against("food silk except rats", "food silk"),
+    second: player_against("silk food except rats", "food silk"),
+  }
+
+  pair.press("\rsilk food!!")
+  expect pair.first.hint_after("") == "cargo? cargo? except rats"
+  pair.look_around()
+}
+
 // Looks around, and then drafts half a word and each intention, in the list and on the chart.
 fn Pair.explore(edit self, one: Policy, other: Policy) {
   @look_around()
@@ -774,8 +881,8 @@ fn Pair.sail(edit self, one: Policy, other: Policy, edit rng: Rng) {
 
 fn Pair.would_get_the_same_hint(self) -> Bool {
   var one = copy @first.app.desk().game, other = copy @second.app.desk().game
-  one.take_hint()
-  other.take_hint()
+  one.take_hint(@first.app.desk().policy)
+  other.take_hint(@second.app.desk().policy)
   one.glimpses() == other.glimpses()
 }
 

@@ -109,6 +109,9 @@ fn App.note_typing(edit self) {
 }
 
 pub fn App.take_hint(edit self) {
+  // A hint goes by the wording on the open desk.
+  claim @desk().game.is_one_hint_on_from((old self).desk().game, (old self).desk().policy)
+
   @save_state = :due
   @desks[@current].take_hint()
 }

@@ -108,7 +108,11 @@ pub fn Desk.complete_word(edit self) {
   })
 }
 
-pub fn Desk.take_hint(edit self) { @game.take_hint(@policy) }
+pub fn Desk.take_hint(edit self) {
+  claim @game.is_one_hint_on_from(old @game, @policy) and @policy == old @policy
+
+  @game.take_hint(@policy)
+}
 
 // Afterward the first loss that the wording gets wrong is selected, if there is one.
 pub fn Desk.sail(edit self) -> Outcome {

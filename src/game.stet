@@ -32,6 +32,9 @@ pub type Game {
   // The firm never changes its mind, and every mark on the desk is what it intends.
   claim every method { @carries_on(old self) }
   claim every case in @cases { case.mark == @level.intention().decide(case.loss) }
+  // Each hint after the first has filled in a blank of its own.
+  claim @filled.size == max(@hints - 1, 0)
+  claim secrets_shown(@level.intention().known_words(), @filled) == @filled.size
 
 // It's the same level, and no mark, hint, season or win has been taken back.
 pub spec fn Game.carries_on(self, earlier: Game) -> Bool {
@@ -180,15 +183,36 @@ pub fn Game.max_hints(self) -> Int {
 pub fn Game.take_hint(edit self, wording: Policy) {
   claim identical(self, Game { ..old self, hints: @hints, filled: @filled })
   claim @hints - old @hints == Int(old @hints <= secrets_in(@level.intention().known_words()))
+  claim @is_one_hint_on_from(old self, wording)
 
   if @hints > 0 {
     (intended, got) = (@level.intention().known_words(), wording.known_words())
-    blanks = blanks_left(intended, @filled)
-    leftmost = blanks.first() else return
-    @filled.push(blanks.first_where(at => not got.has(intended[at])) else leftmost)
+    leftmost = find_blank(intended, @filled, _ => true) else return
+    chosen = find_blank(intended, @filled, word => not got.has(word)) else leftmost
+    prove every word in intended { got.has(word) == has_got(wording, word) }
+    proof shows_one_more(intended, @filled, chosen)
+    @filled.push(chosen)
   }
 
   @hints += 1
+}
+
+// On the line that she sees, a later hint changes just one blank, and isn't spent on a word that
+// she's got while any blank hides one that she hasn't.
+pub proof fn no_hint_is_wasted(earlier: Game, later: Game, wording: Policy) {
+  require later.has_level_of(earlier), later.is_one_hint_on_from(earlier, wording)
+  require 0 < earlier.hints < later.hints
+
+  spec before = earlier.glimpses()
+  spec after = later.glimpses()
+  spec intended = earlier.level.intention().known_words()
+  claim later.filled.last() is some(at)
+    and before[at] is :blank(_)
+    and after[at] == :shown(intended[at])
+    and (every other, glimpse in after { other == at or glimpse == before[other] })
+    and if has_got(wording, intended[at]) {
+      every other, glimpse in before { glimpse is :shown(_) or has_got(wording, intended[other]) }
+    }
 }
 
 // Returns nothing before the first hint.
@@ -209,7 +233,12 @@ pub fn Game.glimpses(self) -> List<Glimpse> {
 
   var glimpses = List<Glimpse>()
   if @hints == 0 { return glimpses }
-  for at, word in @level.intention().known_words() {
+  known = @level.intention().known_words()
+  for at, word in known {
+    invariant glimpses.size == at
+    invariant glimpses.count(glimpse => glimpse is :shown(shown) and is_secret(shown))
+      == secrets_shown(known[..at], @filled)
+
     if blank_kind(word) is some(kind) and not @filled.has(at) {
       glimpses.push(:blank(kind))
     } else {
@@ -227,6 +256,54 @@ spec fn is_secret(word: Word) -> Bool {
 
 spec fn secrets_in(intended: [Word]) -> Int { intended.count(word => is_secret(word)) }
 
+spec fn secrets_shown(intended: [Word], filled: [Size]) -> Int {
+  claim 0 <= result <= secrets_in(intended)
+  claim if filled.is_empty() { result == 0 }
+  claim (result == secrets_in(intended))
+    == every at, word in intended { not is_secret(word) or filled.has(at) }
+
+  last = intended.last() else return 0
+  end = intended.size - 1
+  secrets_shown(intended[..end], filled) + Int(is_secret(last) and filled.has(end))
+}
+
+proof fn shows_one_more(intended: [Word], filled: [Size], at: Size) {
+  require not filled.has(at)
+  claim secrets_shown(intended, filled + [at])
+    == secrets_shown(intended, filled) + Int(at < intended.size and is_secret(intended[at]))
+
+  if not intended.is_empty() { shows_one_more(intended[..intended.size - 1], filled, at) }
+}
+
+spec fn has_got(wording: Policy, word: Word) -> Bool {
+  any token in wording.tokens { token.word == word }
+}
+
+spec fn Game.has_blank_at(self, at: Int) -> Bool {
+  @level.intention().known_words().get(at) is some(word) and is_secret(word) and not @filled.has(at)
+}
+
+spec fn Game.has_news_at(self, at: Int, wording: Policy) -> Bool {
+  @has_blank_at(at) and not has_got(wording, @level.intention().known_words()[at])
+}
+
+// The first hint shows only the outline. A later one fills in the leftmost blank whose word she
+// hasn't got, or the leftmost blank if she's got them all, and isn't counted if there's none.
+pub spec fn Game.is_one_hint_on_from(self, earlier: Game, wording: Policy) -> Bool {
+  size = earlier.level.intention().known_words().size
+  if earlier.hints == 0 { return @hints == 1 and @filled.is_empty() }
+  if every at in 0..size { not earlier.has_blank_at(at) } { return identical(self, earlier) }
+  chosen = @filled.last() else return false
+  @hints == earlier.hints + 1
+    and @filled == earlier.filled + [chosen]
+    and if any at in 0..size { earlier.has_news_at(at, wording) } {
+      earlier.has_news_at(chosen, wording)
+        and every at in 0..chosen { not earlier.has_news_at(at, wording) }
+    } else {
+      earlier.has_blank_at(chosen) and every at in 0..chosen { not earlier.has_blank_at(at) }
+    }
+}
+
 spec fn is_hint_of(intended: [Word], at: Int, filled: [Size], glimpse: Glimpse) -> Bool {
   word = intended.get(at) else return false
   if is_secret(word) and not filled.has(at) {
@@ -236,10 +313,13 @@ spec fn is_hint_of(intended: [Word], at: Int, filled: [Size], glimpse: Glimpse) 
   }
 }
 
-// Returns the positions of the blanks that haven't been filled in, from the left.
-fn blanks_left(intended: [Word], filled: [Size]) -> List<Size> {
-  positions = List.filled_by(intended.size, at => Size(at))
-  positions.filter(at => blank_kind(intended[at]) is not none and not filled.has(at))
+// Returns the position of the leftmost blank that isn't filled in, and that hides a wanted word.
+fn find_blank(intended: [Word], filled: [Size], is_wanted: fn(Word) -> Bool) -> Size? {
+  for at, word in intended {
+    if blank_kind(word) is not none and not filled.has(at) and is_wanted(word) { return at }
+  }
+
+  none
 }
 
 // Returns none for a word that's part of the outline, which is a joiner or `all`.
@@ -309,15 +389,21 @@ pub fn Game.restored(saved: SavedGame, seed: Int) -> Game? {
 
 // A save that doesn't list its filled blanks is from when hints always took the leftmost.
 fn filled_in(saved: SavedGame, intended: [Word]) -> List<Size> {
-  saved.filled else blanks_left(intended, []).first_items(max(saved.hints - 1, 0))
+  if saved.filled is some(filled) { return filled }
+  positions = List.filled_by(intended.size, at => Size(at))
+  positions.filter(at => blank_kind(intended[at]) is not none).first_items(max(saved.hints - 1, 0))
 }
 
 // Each was still a blank when its turn came, and the leftmost that held its word.
 fn could_be_filled(intended: [Word], filled: [Size]) -> Bool {
+  claim if result { secrets_shown(intended, filled) == filled.size }
+
   for turn, at in filled {
-    word = intended.get(at) else return false
-    blanks = blanks_left(intended, filled[..turn])
-    if blanks.first_where(blank => intended[blank] == word) != at { return false }
+    invariant secrets_shown(intended, filled[..turn]) == turn
+
+    shown = intended.get(at) else return false
+    if find_blank(intended, filled[..turn], word => word == shown) != at { return false }
+    proof shows_one_more(intended, filled[..turn], at)
   }
 
   true

@@ -65,7 +65,10 @@ fn show_screen(edit app: App) {
   claim Game.sail.calls.size <= 1
 
   // And what it buys is counted on her desk.
-  claim every Game.take_hint(game, _) returned _ { app.desk().game.hints == game.hints }
+  claim every Game.take_hint(game, _) returned _ {
+    app.desk().game.hints == game.hints and app.desk().game.filled == game.filled
+  }
+
   claim every Game.sail(game, _) returned _ { app.desk().game.seasons == game.seasons }
 
   match app.screen {

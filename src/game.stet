@@ -256,6 +256,7 @@ spec fn is_secret(word: Word) -> Bool {
 
 spec fn secrets_in(intended: [Word]) -> Int { intended.count(word => is_secret(word)) }
 
+// Counts the secret words that are at filled positions.
 spec fn secrets_shown(intended: [Word], filled: [Size]) -> Int {
   claim 0 <= result <= secrets_in(intended)
   claim if filled.is_empty() { result == 0 }
@@ -283,6 +284,7 @@ spec fn Game.has_blank_at(self, at: Int) -> Bool {
   @level.intention().known_words().get(at) is some(word) and is_secret(word) and not @filled.has(at)
 }
 
+// There's a blank here whose word she hasn't got.
 spec fn Game.has_news_at(self, at: Int, wording: Policy) -> Bool {
   @has_blank_at(at) and not has_got(wording, @level.intention().known_words()[at])
 }
@@ -399,6 +401,7 @@ fn could_be_filled(intended: [Word], filled: [Size]) -> Bool {
   claim if result { secrets_shown(intended, filled) == filled.size }
 
   for turn, at in filled {
+    // Each turn so far has shown one more word.
     invariant secrets_shown(intended, filled[..turn]) == turn
 
     shown = intended.get(at) else return false

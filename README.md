@@ -43,6 +43,14 @@ back in English.
 | Esc | go to the list of levels, where `q` quits |
 | `r` | on the screen of a win, play that level again |
 
+## Hints
+The first hint shows the outline of the firm's wording. Each later one fills in the leftmost blank
+whose word you haven't got, or the leftmost blank if you've got the word of every one.
+
+You've got a word if that very word is anywhere in the wording on your desk, in any clause and
+whatever its capitals, even if the wording is unreadable or too long. A half-typed word doesn't
+count. A group doesn't count as its members, nor its members as the group.
+
 ## Records and replays
 A level's record is the seasons and hints of your first win, and your shortest winning wording, the
 earlier one on a tie. The list shows the first win, and then ★ and the length of your shortest if
@@ -110,7 +118,12 @@ The proofs are about calls that return, so they don't rule out a panic.
   but the opening losses, and the state of the random numbers that chose them.
 - A hint is taken only after `!`, and the fleet sails only after Enter. Drawing a screen takes at
   most one of each, and the open desk counts it, so no screen can try a wording on the quiet.
-- Hints are true, and show nothing but the outline and one more term for each hint after the first.
+- Every word that a hint shows is the firm's word in that place. Hints show nothing but the outline
+  and one more term for each hint after the first, and a filled blank stays filled until a replay.
+- Each hint after the first fills in just one blank: the leftmost whose word isn't in the wording on
+  the open desk, or the leftmost of all if there's no such blank. With no blank left, nothing is
+  counted. So a hint also tells you that you have the words of the blanks that it passed over.
+  Drawing the hint's line is only tested.
 - That two intentions with the same marks, claims, allowance and hints draw the very same screens is
   only tested. So a leak by a read that isn't a call, or by those random numbers, is left to tests
   that compare the desk, the chart, the rules, the sea and the list of levels at 80 by 24, after
@@ -128,7 +141,8 @@ The proofs are about calls that return, so they don't rule out a panic.
 **Saving**
 - A save holds every level, mark, season, hint, wording, win and record, and the last level opened.
   Its bytes read back the same, and a career that's restored has just what its save held. That a
-  save from fair play is always accepted is only tested.
+  save from fair play is always accepted is only tested. So is that an older save, which only
+  counted its hints, opens with the blanks that they had filled.
 - In a career that's restored, every mark agrees with its intention, and every win is a real one.
   That the other kinds of damage are refused is only tested.
 - When a key changes a game, a record or the last level opened, the career is saved, or the failure

@@ -75,31 +75,32 @@ during play, every screen says "Not saved" until one succeeds. Stopping tries on
 fails too, it says so and `q` exits with 1.
 
 ## What's proved
-The proofs are about calls that return, so they don't rule out a panic.
+The proofs don't rule out a panic. All that's drawn on the screen is only tested, and so is that
+each key does its job, such as editing the wording.
 
 **Reading and deciding**
-- The policy that's judged, and that sails, is the text in the editor. What each key does to that
-  text is only tested.
-- Each run of characters between spaces of any kind, tabs, line breaks, commas, full stops and
-  semicolons counts as one word, and is the word in the list with that spelling, if there is one.
-  The clauses hold just those known words, in the order that they were typed. That the kinds of
-  space are just Unicode's space separators is only tested, on every character.
-- A wording is readable just when every word is known and every joiner stands between two terms.
+- The policy that's judged, and that sails, is the text in the editor.
+- Words are parted just by spaces, tabs, line feeds, carriage returns, commas, full stops and
+  semicolons. Other line breaks, such as U+2028, don't part them, though they show as a new row.
+  That the spaces are just Unicode's space separators is only tested, on every character.
+- Every word counts toward the allowance, and is read as the word in the list with that spelling, if
+  there is one. The clauses hold just those known words, in the order that they were typed.
+- A wording is readable just when every word is known, and every joiner (`also`, `except` or
+  `unless`) stands between two terms, which are all the other words.
 - A loss is paid just when some clause pays it and no later one refuses it. What each term covers
   is only tested, for every term and every loss.
-- The deciding words are just the joiners and fitting terms of the clause that decides, and of any
-  later one that would have reversed it, with the let-out that stopped it. There are some unless no
-  clause refuses the loss and none offers to pay it. That they're in order, that they alone would
-  decide the same way, and that the screens show them are only tested.
+- A loss's deciding words are the joiner and the fitting terms of the clause that decides it. If a
+  later clause would have reversed that but for an `unless`, the words of both are added. There are
+  none just when no clause refuses the loss or offers to pay it. That they're in order, and alone
+  would decide the same way, is only tested.
 
 **Sailing and winning**
 - The fleet sails just when the wording is readable, is inside the allowance, and is right about
   every loss on the desk. Otherwise nothing in the game changes, and the objection is a true one.
-- Sailing wins just when such a wording decides every possible loss as the intention does. The
-  wording that's kept after a win is one that wins.
-- A season that isn't won brings one to three claims. None was on the desk, the wording gets each
-  one wrong, and the ones that the voyage holds are those that join the desk. That they differ from
-  one another is only tested.
+- Sailing wins just when such a wording decides every possible loss as the intention does, which is
+  the firm's own wording. The wording that's kept after a win is one that wins.
+- A season that isn't won brings one to three claims, and just those join the desk. None was on it
+  already, and the wording gets each one wrong. That they differ from one another is only tested.
 - There's no dead end: at any point, the firm's own wording would win. This rests on the intention
   being readable and fitting the allowance, which is checked whenever a level is made: at the build
   for the twelve written ones, and at run time for a commission.
@@ -107,28 +108,24 @@ The proofs are about calls that return, so they don't rule out a panic.
 **The hidden intention**
 - No screen or key changes a level's intention. None takes back a mark, a hint, a season or a win,
   except that `r` on the screen of a win clears that desk.
-- Every mark agrees with the intention, on the desk and at sea. Putting a mark into words, as in
-  "The firm agrees", is only tested.
-- Once a level is made, its intention is read only to choose and mark at most eight opening losses
-  for each attempt, to sail, to give hints, to show it once the level is won, to save it and to
-  check a save. The compiler checks that list, and refuses a call of any second reader that's added
-  to src/hidden.stet. It wouldn't notice a read that isn't a call, such as `==` or a field that's
-  been made public. That the save shows no words is only tested.
-- A new level keeps its intention only in hiding. A new game holds nothing else that depends on it
-  but the opening losses, and the state of the random numbers that chose them.
-- A hint is taken only after `!`, and the fleet sails only after Enter. Drawing a screen takes at
-  most one of each, and the open desk counts it, so no screen can try a wording on the quiet.
+- Every mark agrees with the intention, on the desk and at sea.
+- Once a level is made, its intention is read only to choose and mark up to eight opening losses for
+  each attempt, to sail, to give hints, to show it after a win, to save it and to check a save. Only
+  those losses, and the random numbers that chose them, are worked out from it when the level opens.
+- A hint is taken only after `!`, and the fleet sails only after Enter. Each hint and season is
+  counted on the open desk, so no screen can try a wording on the quiet.
+- That nothing else gives the intention away is only tested. The compiler checks every call that
+  reads it, but wouldn't notice a leak by `==`, by a field that's been made public, or by the random
+  numbers that chose the losses. So tests check that the save shows no words, and that two
+  intentions with the same marks, claims, allowance and hints draw the same screens at 80 by 24, for
+  up to six seasons. A level's title, brief and advice are clues on purpose.
+
+**Hints**
 - Every word that a hint shows is the firm's word in that place. Hints show nothing but the outline
   and one more term for each hint after the first, and a filled blank stays filled until a replay.
 - Each hint after the first fills in just one blank: the leftmost whose word isn't in the wording on
-  the open desk, or the leftmost of all if there's no such blank. With no blank left, nothing is
-  counted. So a hint also tells you that you have the words of the blanks that it passed over.
-  Drawing the hint's line is only tested.
-- That two intentions with the same marks, claims, allowance and hints draw the very same screens is
-  only tested. So a leak by a read that isn't a call, or by those random numbers, is left to tests
-  that compare the desk, the chart, the rules, the sea and the list of levels at 80 by 24, after
-  each hint and each of up to six seasons. They try generated pairs, each term of each written
-  level, and each term of the vocabulary. A level's title, brief and advice are clues on purpose.
+  the open desk, or the leftmost of all if there's no such blank. So it also tells you that you have
+  the words of the blanks that it passed over. With no blank left, nothing is counted.
 
 **Records and replays**
 - A record's wording wins its level, even if it came from a save. The first win sets the record. A
@@ -139,20 +136,22 @@ The proofs are about calls that return, so they don't rule out a panic.
   never been won.
 
 **Saving**
-- A save holds every level, mark, season, hint, wording, win and record, and the last level opened.
-  Its bytes read back the same, and a career that's restored has just what its save held. That a
-  save from fair play is always accepted is only tested. So is that an older save, which only
-  counted its hints, opens with the blanks that they had filled.
+
+These rules are proved of the code that saves and restores. That the program puts it to use is only
+tested: that play goes on from the restored career and its wordings, and that saving is switched on.
+- A save holds every level, mark, season, hint, wording, win and record, and the last level opened,
+  and restoring it gives back just those. That a save from fair play is always accepted is only
+  tested. So is that an older save opens with the blanks that its hints had filled.
 - In a career that's restored, every mark agrees with its intention, and every win is a real one.
   That the other kinds of damage are refused is only tested.
-- When a key changes a game, a record or the last level opened, the career is saved, or the failure
-  noted, before the screen's code returns. Stopping tries to save any wording that's left. That a
-  frame is painted only after that, that it says "Not saved", that leaving a desk saves its wording,
-  and that each way of stopping gets as far as saving are only tested.
+- When a key changes a mark, a hint, a season, a win, a record or the last level opened, the career
+  is saved, or the failure is noted. That this comes before you see the change, and that the screen
+  then says "Not saved" if it failed, are only tested.
+- That your wording is saved when you leave the desk, or stop in any way, is only tested.
 - No save is written until the folder has been locked, and the save has been restored or found to be
-  missing. With `--no-save`, no file is touched. That the lock keeps out other copies to the end,
-  and that a kill or a power cut leaves a whole save, are only tested.
+  missing. That's at the start, so a file that's put in its place during play is written over. With
+  `--no-save`, no file is touched. That the lock keeps out other copies to the end, and that a kill
+  or a power cut leaves a whole save, are only tested.
 
-Also only tested: all that's drawn, the other keys, that no word of an intention can be struck out,
-that no written level has a shorter winner (by a search of every shorter wording), and how
-instructive the chosen losses are.
+Also only tested: that no word of an intention can be struck out, that no written level has a
+shorter winner (by a search of every shorter wording), and how instructive the chosen losses are.

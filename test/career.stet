@@ -30,11 +30,12 @@ fn start(state_home: Setting = "state") -> Run {
 
 fn Run.text(self) -> Text { @screen.frame(0).text() }
 
-// Types the keys, and waits for the screen to show `text`.
+// Types the keys, and waits for a whole frame that shows `text`. A frame can arrive in pieces, and
+// until its last, the lower rows are still those of the frame before.
 fn Run.press(edit self, keys: Str, text: Str) {
   terminal = Exec.stream(@child, :input) else panic("it has no terminal")
   terminal.add(keys.bytes)
-  while not @text().contains(text) {
+  while @screen.is_updating() or not @text().contains(text) {
     output = tasks.limit_waits(10s, () => terminal.next()) catch _ { none }
     _ = @screen.push(output else panic("it didn't show {text}, but {@text()}"))
   }

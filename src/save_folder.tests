@@ -2,8 +2,8 @@
 import file_details
 import extra/tui
 import server/scenarios {
-  HostProcess, becomes_true, main_host, power_loss, read_file_bytes, set_disk_fault, start_command,
-  wait, write_file,
+  HostProcess, becomes_true, main_host, power_loss, read_file_bytes, remove_file, set_disk_fault,
+  start_command, wait, write_file,
 }
 import ./campaign
 import ./level { Level }
@@ -404,6 +404,62 @@ test "a copy whose folder is taken away doesn't write over the new career" {
     contents = save_contents()
     _ = press(first, "\rfood silk{season}", "Not saved")
     expect quit(first) == 1 and save_contents() == contents
+  })
+}
+
+// Does something to the disk, as another program would.
+fn meddle(change: fn() fails io.Error) {
+  main_host().run_function(() => change() catch e { panic("{e}") })
+}
+
+// Puts a file in the save's place, in each of the ways that she might.
+fn swap_save(contents: [u8]) {
+  if each(true, false) { return write_file(save_path, contents) }
+  write_file("/state/backup", contents)
+  meddle(() => io.rename("/state/backup", "/state/small-print/career"))
+}
+
+const changed_line = "the save was changed by something else"
+
+test "a backup or junk that's put in the save's place during play is left alone" {
+  is_junk = each(false, true)
+  in_scene(() => {
+    winner = launch()
+    _ = press(winner, "\rfood silk{season}", "Watertight")
+    expect quit(winner) == 0
+    backup = if is_junk { copy "junk".bytes } else { save_contents() }
+    meddle(() => io.remove_tree("/state/small-print"))
+
+    game = launch()
+    _ = press(game, "\r", "Season 1")
+    swap_save(backup)
+    expect press(game, "!", "Hint: cargo? cargo?").contains("Not saved")
+    expect quit(game) == 1 and game.terminal_output().contains(changed_line)
+    expect save_contents() == backup
+    if is_junk { expect_refusal("is damaged") } else { _ = launch("1 level won") }
+  })
+}
+
+test "saving goes on once the junk is removed, or the game's own last save is put back" {
+  in_scene(() => {
+    game = launch()
+    _ = press(game, "\r", "Season 1")
+    own = save_contents()
+    write_file(save_path, "junk")
+    _ = press(game, "!", "Not saved")
+    if each(true, false) { remove_file(save_path) } else { swap_save(own) }
+    expect not press(game, "!", "Hint: food cargo?").contains("Not saved")
+    _ = press(relaunch(game, "q quit"), "\r", "Hint: food cargo?")
+  })
+}
+
+test "replacing the save with the very same bytes is no change" {
+  in_scene(() => {
+    game = launch()
+    _ = press(game, "\r", "Season 1")
+    swap_save(save_contents())
+    expect not press(game, "!", "Hint").contains("Not saved")
+    expect quit(game) == 0
   })
 }
 

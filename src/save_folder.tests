@@ -463,6 +463,93 @@ test "replacing the save with the very same bytes is no change" {
   })
 }
 
+// What another program may do to the save.
+type Meddling =
+  | nothing
+  | remove
+  | write(List<u8>)
+  | put_back(saves_ago: u8)
+  | flip_a_bit(at: u16)
+  | add_a_byte(u8)
+
+// `saves` is all that the game has written, newest first.
+fn Meddling.apply(self, saves: [List<u8>]) {
+  var contents = copy saves[0]
+  match self {
+    :nothing => return
+    :remove => return meddle(() => io.remove("/state/small-print/career"))
+    :write(other) => contents = other
+    :put_back(saves_ago) => contents = saves[saves_ago % saves.size]
+    :flip_a_bit(at) => contents[at % contents.size] ^= 1
+    :add_a_byte(byte) => contents.push(byte)
+  }
+
+  write_file(save_path, contents)
+}
+
+// Types a letter, so that no two saves are alike, and has the game save. Returns false if it says
+// that it couldn't.
+fn type_and_save(game: HostProcess) -> Bool {
+  not press(game, "x?\r", "Season 1").contains("Not saved")
+}
+
+// Each turn may also have the disk fail one change, after letting this many through.
+type Turns = List<(Meddling, Changes?)> where it.size <= 8
+type Changes = Int where 0 <= it <= 6
+
+test "whatever is done to the save, it's written just when it's missing or is the game's last" (
+  turns: Turns,
+) {
+  set_time_limit(120s)
+  in_scene(() => {
+    game = launch()
+    _ = press(game, "\r", "Season 1")
+    var saves: List<List<u8>> = [save_contents()], last_read_or_written = copy saves
+    for (meddling, fault) in turns {
+      meddling.apply(saves)
+      before = read_file_bytes(save_path)
+      main_host().edit_disk(disk => {
+        if fault is some(count) { disk.failing_changes = [count] }
+      })
+
+      is_saved = type_and_save(game)
+      main_host().edit_disk(disk => { disk.failing_changes = [] })
+      after = read_file_bytes(save_path)
+
+      if before is some(found) and not last_read_or_written.has(found) {
+        expect after == before and not is_saved
+        continue
+      }
+
+      expect is_saved or fault is not none
+      expect after != before or not is_saved
+      if before is some(found) { last_read_or_written = [found] }
+      if is_saved { last_read_or_written.clear() }
+      if after is some(written) and after != before {
+        saves.insert(0, written)
+        last_read_or_written.push(written)
+      }
+    }
+  })
+}
+
+test "wherever two saves fail, the game doesn't take its own writing for a change" {
+  set_time_limit(120s)
+  (first, second) = (each(0..30), each(0, 8, 20))
+  in_scene(() => {
+    game = launch()
+    _ = press(game, "\r", "Season 1")
+    for count in [first, second] {
+      main_host().edit_disk(disk => { disk.failing_calls = [count] })
+      _ = type_and_save(game)
+    }
+
+    main_host().edit_disk(disk => { disk.failing_calls = [] })
+    expect type_and_save(game)
+    _ = press(relaunch(game, "q quit"), "\r", "xxx")
+  })
+}
+
 test "whatever fails, a hint that showed without a warning is there in the next run" {
   set_time_limit(120s)
   in_scene(() => {

@@ -19,7 +19,8 @@ None.
 10. Stopping and starting, however it happens, never changes an intention or takes back a mark,
     hint, season or win that I've seen, unless the screen said "Not saved".
 11. A record never gets worse, and its wording really wins its level.
-12. The game never writes over a save that it couldn't read, or that another copy has open.
+12. The game never writes over a save that it hasn't read or written itself, that it couldn't read,
+    or that another copy has open.
 13. A desk is only ever cleared by `r` on the screen of its win.
 14. A text editor doesn't show me an unwon intention in words.
 15. Every word that a hint shows is the firm's word in that place.
@@ -67,5 +68,9 @@ None.
   have given, a win or a record that isn't one, or commissions that weren't won in turn.
 - A career that's already on a full disk opens, and says "Not saved". A new career on a full disk
   doesn't start, and nor does any career in a folder that can't be written.
+- A save that failed may or may not have reached the disk, so until the next one, both it and the
+  save before it count as the game's own. Any earlier save of its own counts as a change.
+- A link, a folder or a pipe in the save's place counts as a change, and so does another folder in
+  the place of the save's. A change is noticed only when there's something to save.
 - If the save's folder is removed or moved during play, that copy says "Not saved", and doesn't make
   it again. An empty `XDG_STATE_HOME` counts as not set.

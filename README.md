@@ -74,6 +74,10 @@ there's nowhere to save. It says why, exits with 1, and leaves the save alone. I
 during play, every screen says "Not saved" until one succeeds. Stopping tries once more, and if that
 fails too, it says so and `q` exits with 1.
 
+Quit before you put a backup back. If the save isn't, byte for byte, what this copy last read or
+wrote, the game leaves it alone, and that's a failed save. But it can't notice a swap in the middle
+of a save. If just the file is missing, it's written again.
+
 ## What's proved
 The proofs don't rule out a panic. All that's drawn on the screen is only tested, and so is that
 each key does its job, such as editing the wording.
@@ -149,9 +153,11 @@ tested: that play goes on from the restored career and its wordings, and that sa
   then says "Not saved" if it failed, are only tested.
 - That your wording is saved when you leave the desk, or stop in any way, is only tested.
 - No save is written until the folder has been locked, and the save has been restored or found to be
-  missing. That's at the start, so a file that's put in its place during play is written over. With
-  `--no-save`, no file is touched. That the lock keeps out other copies to the end, and that a kill
-  or a power cut leaves a whole save, are only tested.
+  missing. With `--no-save`, no file is touched. That the lock keeps out other copies to the end,
+  and that a kill or a power cut leaves a whole save, are only tested.
+- Each save reads first, and writes only if it found nothing, or bytes that this copy remembers as
+  its own. That it reads the file that it writes, remembers just what it last read or wrote, and
+  does write when it may, are only tested.
 
 Also only tested: that no word of an intention can be struck out, that no written level has a
 shorter winner (by a search of every shorter wording), and how instructive the chosen losses are.

@@ -11,6 +11,7 @@ import ./campaign
 import ./game { Game }
 import ./hidden { Hidden }
 import ./level { Level }
+import ./own_saves { OwnSaves, Versions }
 import ./save_folder { SaveFolder }
 import ./view
 
@@ -99,7 +100,13 @@ fn save_on_stopping(edit app: App, folder: SaveFolder?) -> Bool {
   open = folder else return true
   if app.save_state is :saved { return true }
   open.save(edit app) catch e {
-    Log.line("small-print: Not saved, so your latest play is lost: {e}")
+    reason: LogLine = if e.reason is :changed {
+      "the save was changed by something else"
+    } else {
+      "{e}"
+    }
+
+    Log.line("small-print: Not saved, so your latest play is lost: {reason}")
     return false
   }
 
@@ -115,11 +122,13 @@ fn play(take app: App, folder: SaveFolder?) -> u8 {
 pub fn main() -> u8 {
   options = cli.read<Options>("small-print") catch e { return cli.report(e) }
   fresh = App(campaign.levels(), Random.below(Int.max_value()))
-  if options.no_save { return play(fresh, none) }
+  with OwnSaves = Versions() {
+    if options.no_save { return play(fresh, none) }
 
-  (folder, app) = save_folder.open(fresh, Random.below(Int.max_value())) catch trouble {
-    return io.report(1, "small-print: {trouble}. To play without saving, use --no-save.")
+    (folder, app) = save_folder.open(fresh, Random.below(Int.max_value())) catch trouble {
+      return io.report(1, "small-print: {trouble}. To play without saving, use --no-save.")
+    }
+
+    play(app, take folder)
   }
-
-  play(app, take folder)
 }

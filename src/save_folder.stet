@@ -2,6 +2,7 @@
 import io
 import settings
 import ./app { App, SaveState }
+import ./own_saves { OwnSaves }
 import ./saved
 
 const file_name = "career"
@@ -86,16 +87,24 @@ fn read_career(folder: io.Folder, seed: Int) -> App? fails Trouble {
   }
 
   career = saved.decode(contents) else fail Trouble.damaged(folder.name_of(file_name))
-  App.restored(career, seed) else fail Trouble.damaged(folder.name_of(file_name))
+  app = App.restored(career, seed) else fail Trouble.damaged(folder.name_of(file_name))
+  OwnSaves.keep_only(contents)
+  app
 }
 
-// A signal doesn't cut this short.
+// Fails with :changed if something else has changed the save. A signal doesn't cut this short.
 pub fn SaveFolder.save(self, edit app: App) {
   claim app.has_progress_of(old app)
   claim app.save_state == if succeeds { SaveState.saved } else { SaveState.failed }
   claim if succeeds { io.Folder.save returned _ }
   claim before io.Folder.save(_, _, written, _, _) {
     saved.decode(written) is some(career) and (old app).is_saved_as(career)
+  }
+
+  // It looks before it writes, and has found either no save or one of its own.
+  claim before io.Folder.save(_, _, _, _, _) {
+    (any io.Folder.read(_, _, _) failed error { error.reason is :missing })
+      or any io.Folder.read(_, _, _) returned found { OwnSaves.has(found) returned true }
   }
 
   contents = saved.encode(app.saved())
@@ -107,10 +116,29 @@ pub fn SaveFolder.save(self, edit app: App) {
   app.note_save(has_succeeded: true)
 }
 
-// Fails if the folder has been moved, since the next run wouldn't find the save there.
 fn SaveFolder.write(self, contents: [u8]) {
-  is_in_place =
-    io.stat(@path) is some(found) and @folder.stat() is some(held) and found.is_same_file(held)
-  if not is_in_place { fail io.error(@path, :missing) }
+  @check_in_place()
+  @check_unchanged()
+  OwnSaves.add(contents)  // This comes first, since a save can fail after it has replaced the file.
   @folder.save(file_name, contents)
+  OwnSaves.keep_only(contents)
+}
+
+// Fails if the folder has been moved, since the next run wouldn't find the save there.
+fn SaveFolder.check_in_place(self) {
+  found = io.stat(@path) else fail io.error(@path, :missing)
+  is_in_place = @folder.stat() is some(held) and found.is_same_file(held)
+  if not is_in_place { fail io.error(@path, :changed) }
+}
+
+// Fails unless the save is missing, or is what this copy last read or wrote.
+fn SaveFolder.check_unchanged(self) {
+  changed = @folder.error(file_name, :changed)
+  found = @folder.read(file_name) catch e {
+    if e.reason is :missing { return }
+    fail if e.reason is :link | :is_folder | :not_file { changed } else { e }
+  }
+
+  if not OwnSaves.has(found) { fail changed }
+  OwnSaves.keep_only(found)
 }

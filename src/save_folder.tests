@@ -382,8 +382,7 @@ test "a career doesn't start if its folder can't be written" {
   in_scene(() => {
     expect quit(launch()) == 0
     contents = save_contents()
-    main_host()
-      .run_function(() => file_details.chmod("/state/small-print", 0o500) catch e { panic("{e}") })
+    meddle(() => file_details.chmod("/state/small-print", 0o500))
     expect_refusal("there's nowhere to save")
     expect save_contents() == contents
   })
@@ -393,17 +392,14 @@ test "a copy whose folder is taken away doesn't write over the new career" {
   is_moved = each(true, false)
   in_scene(() => {
     first = launch()
-    main_host().run_function(() => {
-      folder: Path = "/state/small-print"
-      (if is_moved { io.rename(folder, "/state/old") } else { io.remove_tree(folder) }) catch e {
-        panic("{e}")
-      }
-    })
+    folder: Path = "/state/small-print"
+    meddle(() => if is_moved { io.rename(folder, "/state/old") } else { io.remove_tree(folder) })
 
     _ = launch()
     contents = save_contents()
     _ = press(first, "\rfood silk{season}", "Not saved")
     expect quit(first) == 1 and save_contents() == contents
+    expect first.terminal_output().contains(changed_line)
   })
 }
 
@@ -437,6 +433,32 @@ test "a backup or junk that's put in the save's place during play is left alone"
     expect quit(game) == 1 and game.terminal_output().contains(changed_line)
     expect save_contents() == backup
     if is_junk { expect_refusal("is damaged") } else { _ = launch("1 level won") }
+  })
+}
+
+test "a link, a folder or a file that can't be read is left in the save's place too" {
+  intruder = each("link", "folder", "unreadable")
+  in_scene(() => {
+    game = launch()
+    _ = press(game, "\r", "Season 1")
+    write_file("/state/backup", "junk")
+    path: Path = "/state/small-print/career"
+    meddle(() => {
+      io.remove(path)
+      match intruder {
+        "link" => file_details.make_symlink("../backup", path)
+        "folder" => io.make_folders(path)
+        else => {
+          io.rename("/state/backup", path)
+          file_details.chmod(path, 0o200)
+        }
+      }
+    })
+
+    _ = press(game, "!", "Not saved")
+    expect quit(game) == 1
+    expect game.terminal_output().contains(changed_line) == (intruder != "unreadable")
+    expect_refusal("the save is unreadable")
   })
 }
 

@@ -10,3 +10,9 @@ limits src/main.stet
   only src/main may use src/campaign.levels
   // A second reader of a Hidden would get past the claims in main.
   nobody may use src/hidden.stet except src/hidden.Hidden.of, src/hidden.Hidden.open
+
+// The scripts give the game a full path to save in, inside their own working folder.
+limits test
+  may run $PROGRAM *
+  may edit .
+  only test/run, test/career may use files

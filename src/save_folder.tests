@@ -67,6 +67,7 @@ test "a new career is saved at once, under XDG_STATE_HOME or else under HOME" {
   (variable, path) = each(
     ("XDG_STATE_HOME=/state", save_path),
     ("XDG_STATE_HOME=", "/home/ann/.local/state/small-print/career"),
+    ("XDG_STATE_HOME=state", "/home/ann/.local/state/small-print/career"),
     ("OTHER=1", "/home/ann/.local/state/small-print/career"),
   )
 
@@ -223,7 +224,9 @@ test "of copies that start together, just one plays" {
 }
 
 test "it doesn't start with nowhere to save" {
-  in_scene(each(["XDG_STATE_HOME=/plain"], ["HOME="]), () => {
+  variables: List<Str> =
+    each(["XDG_STATE_HOME=/plain"], ["HOME="], ["XDG_STATE_HOME=state", "HOME=home"])
+  in_scene(variables, () => {
     write_file("/plain", "a file")
     expect_refusal("there's nowhere to save")
     expect quit(launch("0 levels won", "--no-save")) == 0

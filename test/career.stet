@@ -2,8 +2,10 @@
 //
 // Keep this to what a simulated machine can't show. The rest is in src/save_folder.tests.
 import exec
+import io
 import net
 import settings
+import system
 import tasks
 import extra/tui
 
@@ -12,7 +14,9 @@ const down = "\x1b[B"
 // `screen` is a terminal emulator, on which the program's output is played.
 type Run { child: exec.Child, screen: tui.Pane }
 
-fn start(state_home: Setting = "state") -> Run {
+fn full_path(name: Str) -> Setting { system.any_setting("{io.real_path(".")}/{name}") }
+
+fn start(state_home: Setting, folder: Path = ".") -> Run {
   program = settings.program("PROGRAM") else panic("PROGRAM isn't set")
   options = exec.Start {
     input: :terminal,
@@ -20,7 +24,11 @@ fn start(state_home: Setting = "state") -> Run {
     error: :terminal,
     rows: 24,
     columns: 80,
-    settings: [exec.EnvVar { name: "XDG_STATE_HOME", value: state_home }],
+    folder,
+    settings: [
+      exec.EnvVar { name: "XDG_STATE_HOME", value: state_home },
+      exec.EnvVar { name: "HOME", value: full_path("home") },
+    ],
     input_permit: exec.any_input(),
   }
 
@@ -50,29 +58,47 @@ fn Run.close_terminal(take self) {
 }
 
 fn keeps_a_desk() {
-  var first = start()
+  state = full_path("state")
+  var first = start(state)
   first.press("", "0 levels won")
   first.press("\rfood\r", "at sea")
   first.kill()
 
-  var second = start()
+  var second = start(state)
   second.press("", "in season 2")
   second.press("\r", "8 of 11 right")
 
-  var rival = start(), stranger = start("other")
+  var rival = start(state), stranger = start(full_path("other"))
   rival.press("", "another running copy")
   stranger.press("", "0 levels won")
 
   second.press(" silk", "All 11 right")
   second.close_terminal()
 
-  var third = start()
+  var third = start(state)
   third.press("", "in season 2")
   third.press("\r\r\r\r", "Won in 2 seasons, unaided")
 }
 
+fn opens_the_same_career_from_any_folder(state_home: Setting) {
+  io.make_folders("home")
+  io.make_folders("first")
+  io.make_folders("second")
+  var first = start(state_home, "first")
+  first.press("", "0 levels won")
+  first.press("\rfood silk\r", "at sea")
+  first.kill()
+
+  var second = start(state_home, "second")
+  second.press("", "1 level won")
+  second.kill()
+  if not io.exists("home/.local/state/small-print/career") { panic("the save isn't under HOME") }
+  if io.list_names("first") + io.list_names("second") != [] { panic("it made something here") }
+  io.remove_tree("home")
+}
+
 fn opens_quickly_after_200_commissions() {
-  var run = start("long")
+  var run = start(full_path("long"))
   run.press("", "0 levels won")
   run.press("{down.repeat(12)}\r", "Commission No. 1 ")
   for number in 1..=200 {
@@ -85,7 +111,7 @@ fn opens_quickly_after_200_commissions() {
 
   run.kill()
   started = Clock.monotonic()
-  var again = start("long")
+  var again = start(full_path("long"))
   again.press("", "200 levels won")
   took = Clock.monotonic() - started
   if took > 1s { panic("it took {took} to open") }
@@ -94,5 +120,8 @@ fn opens_quickly_after_200_commissions() {
 
 fn main() {
   keeps_a_desk()
+  opens_the_same_career_from_any_folder("state")
+  opens_the_same_career_from_any_folder("./state")
+  opens_the_same_career_from_any_folder("~/.local/state")
   opens_quickly_after_200_commissions()
 }

@@ -2,8 +2,10 @@
 //
 // Keep this to starting, a key or two and quitting. Test whole screens with a ui.Session.
 import exec
+import io
 import net
 import settings
+import system
 import tasks
 import extra/tui
 
@@ -17,12 +19,13 @@ fn wait_for(terminal: net.Conn, edit screen: tui.Pane, text: Str) {
 
 fn main() {
   program = settings.program("PROGRAM") else panic("PROGRAM isn't set")
+  state_home = system.any_setting("{io.real_path(".")}/state")
   options = exec.Start {
     input: :terminal,
     output: :terminal,
     rows: 24,
     columns: 80,
-    settings: [exec.EnvVar { name: "XDG_STATE_HOME", value: "state" }],
+    settings: [exec.EnvVar { name: "XDG_STATE_HOME", value: state_home }],
     input_permit: exec.any_input(),
   }
 

@@ -77,6 +77,46 @@ test "a new career is saved at once, under XDG_STATE_HOME or else under HOME" {
   })
 }
 
+// The ways that a path in a variable may begin.
+table Prefix | text: Str {
+  root       | "/"
+  doubled    | "//"
+  bare       | ""
+  here       | "./"
+  above      | "../"
+  tilde      | "~/"
+  user       | "~"
+  variable   | "$HOME/"
+  space      | " /"
+  backslash  | "\\"
+  drive      | "C:/"
+}
+
+fn working_folder() -> List<Text> {
+  main_host().run_function(() => io.list_names(".") catch e { panic("{e}") })
+}
+
+test "whatever the variables hold, the only save is under the first that's a full path" (
+  state: Prefix?,
+  home: Prefix?,
+) {
+  var variables = List<Text>()
+  if state is some(prefix) { variables.push("XDG_STATE_HOME={prefix.text}state") }
+  if home is some(prefix) { variables.push("HOME={prefix.text}home") }
+  expected: List<Text> = match (state, home) {
+    (some(:root | :doubled), _) => [save_path]
+    (_, some(:root | :doubled)) => ["/home/.local/state/small-print/career"]
+    else => []
+  }
+
+  in_scene(variables.map(variable => variable[..]), () => {
+    before = working_folder()
+    if expected.is_empty() { expect_refusal("there's nowhere to save") } else { _ = launch() }
+    expect main_host().edit_disk(disk => disk.files.keys()) == expected
+    expect working_folder() == before
+  })
+}
+
 test "a desk is kept, however the game is stopped" {
   way = each("Ctrl-C", "SIGTERM", "SIGHUP", "end of input", "q")
   in_scene(() => {

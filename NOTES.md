@@ -26,6 +26,7 @@ None.
 15. Every word that a hint shows is the firm's word in that place.
 16. Each hint after the first fills in just one blank, and gives me a word that I haven't got if any
     blank holds one.
+17. Which career opens never depends on the folder that I start from.
 
 ## Other rules that a player would notice
 - Every cargo, lost to every cause, in every packing is a possible loss.
@@ -73,4 +74,4 @@ None.
 - A link, a folder or a pipe in the save's place counts as a change, and so does another folder in
   the place of the save's. A change is noticed only when there's something to save.
 - If the save's folder is removed or moved during play, that copy says "Not saved", and doesn't make
-  it again. An empty `XDG_STATE_HOME` counts as not set.
+  it again.

@@ -65,6 +65,10 @@ Your career is kept in the folder `small-print` under `$XDG_STATE_HOME`, or unde
 if that isn't set. Remove the folder to start a new career. With `--no-save`, the game starts afresh
 and reads and writes no save.
 
+An `XDG_STATE_HOME` or `HOME` that isn't an absolute path counts as not set, and that includes one
+that's empty or has an unexpanded `~`. A career that an earlier version kept under a relative path
+is left where it is, and giving the full path in that variable opens it.
+
 A hint, a season, a win or a replay is saved before you see it. Your wording is saved then too, and
 when you leave the desk, press Ctrl-C, send SIGTERM or close the terminal. A kill loses at most your
 typing since the last save. So does a SIGTERM while the terminal has stopped taking output.
@@ -152,6 +156,7 @@ tested: that play goes on from the restored career and its wordings, and that sa
   is saved, or the failure is noted. That this comes before you see the change, and that the screen
   then says "Not saved" if it failed, are only tested.
 - That your wording is saved when you leave the desk, or stop in any way, is only tested.
+- The save's folder is opened only by an absolute path. Which variable gives it is only tested.
 - No save is written until the folder has been locked, and the save has been restored or found to be
   missing. With `--no-save`, no file is touched. That the lock keeps out other copies to the end,
   and that a kill or a power cut leaves a whole save, are only tested.

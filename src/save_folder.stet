@@ -20,7 +20,7 @@ pub type Trouble = no_home | nowhere(io.Error) | in_use(Text) | unreadable(io.Er
 Trouble is Shown {
   fn text(self) -> LogLine {
     match self {
-      :no_home => "there's nowhere to save, since neither XDG_STATE_HOME nor HOME names a folder"
+      :no_home => "there's nowhere to save, since neither XDG_STATE_HOME nor HOME is a full path"
       :nowhere(error) => "there's nowhere to save: {error}"
       :in_use(path) => "another running copy has the career in {path} open"
       :unreadable(error) => "the save is unreadable: {error}"
@@ -31,6 +31,9 @@ Trouble is Shown {
 
 // Returns the folder and the career that's saved in it, which is `fresh` if there was none.
 pub fn open(take fresh: App, seed: Int) -> (SaveFolder, App) fails Trouble {
+  // Which career opens doesn't depend on the working folder.
+  claim before io.Folder.open_or_create(place) { place.display().starts_with("/") }
+
   // The save is read under the lock, and written only if it was missing or has been restored.
   claim before read_career(_, _) { io.Folder.lock returned _ }
   claim before io.Folder.save(_, _, _, _, _) { read_career returned _ }
@@ -63,10 +66,14 @@ pub fn open(take fresh: App, seed: Int) -> (SaveFolder, App) fails Trouble {
 }
 
 fn location() -> Path? {
-  (settings.path("XDG_STATE_HOME/small-print")
-      else settings.path("HOME/.local/state/small-print")) catch _ {
+  (if_absolute(settings.path("XDG_STATE_HOME/small-print"))
+      else if_absolute(settings.path("HOME/.local/state/small-print"))) catch _ {
     none
   }
+}
+
+fn if_absolute(take path: Path?) -> Path? {
+  if path is some(found) and found.display().starts_with("/") { path } else { none }
 }
 
 // Returns none if there's no save.

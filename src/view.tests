@@ -468,6 +468,79 @@ test "a dash or a zero-width space makes one unknown word of two" {
   expect player.press("\r").contains("isn't in the word list.")
 }
 
+const full_notice = "A wording holds at most 200 characters."
+
+fn Player.paste(edit self, text: Str) -> Text {
+  @act(:paste(text))
+  @press("")
+}
+
+fn Player.wording(self) -> Str { @app.desk().policy.text }
+
+test "keys past the 200th character are refused, and the desk says so" {
+  text = "the quick brown fox ".repeat(10)
+  var player = player_in_level(1, text)
+  expect not player.press("").contains(full_notice)
+  screen = player.press("the")
+  expect screen.contains("40 of 2 words") and screen.contains(full_notice)
+  expect player.wording() == text
+}
+
+test "a paste that's too long is refused whole" {
+  var player = player_in_level(1, "food")
+  expect player.paste("the quick brown fox ".repeat(2500)).contains(full_notice)
+  expect player.wording() == "food"
+}
+
+test "the limit counts code points, and not bytes, columns or what looks like one letter" {
+  var player = player_in_level(1, "")
+  expect player.paste(each("food{"\u{3000}".repeat(193)}silk", "e{"\u{301}".repeat(200)}"))
+    .contains(full_notice)
+  expect player.wording() == ""
+  _ = player.paste("food{"\u{3000}".repeat(192)}silk")
+  expect player.press(season).contains("Watertight")
+}
+
+test "Tab is refused whole if its letters and its space don't all fit" {
+  wording = "food{" ".repeat(each(192, 193))}sil"
+  var player = player_in_level(1, "")
+  _ = player.paste(wording)
+  expect player.press("\t").contains(full_notice) and player.wording() == wording
+}
+
+test "the notice of the limit lasts until the wording changes, or she presses Enter" {
+  var player = player_in_level(1, "food and\r")
+  expect player.paste("x".repeat(200)).contains(full_notice)
+  expect player.press("\x1b[D\x1b[C").contains(full_notice)
+  (key, last_line) = each(("\x7f", "Esc levels"), ("\r", "isn't in the word list."))
+  expect player.press(key).contains(last_line)
+}
+
+// Opens the first level of a save from before there was a limit.
+fn player_with_saved(wording: Str) -> Player {
+  var career = App(levels(), 1).saved(), player = Player()
+  career.desks[0].wording = wording
+  player.app = App.restored(career, 1) else panic("it breaks no rule")
+  _ = player.press("\r")
+  player
+}
+
+test "a longer wording that's saved opens whole, and can only be shortened" {
+  var player = player_with_saved("food ".repeat(100))
+  expect player.press("").contains("100 of 2 words")
+  expect player.press("x").contains(full_notice) and player.wording() == "food ".repeat(100)
+  expect player.press("\x7f".repeat(5)).contains("99 of 2 words")
+  expect player.press("\x1f").contains(full_notice)  // Ctrl-_ is undo.
+  expect player.wording() == "food ".repeat(99)
+}
+
+test "a longer wording that's saved can win, and its record opens whole" {
+  wording = "food{" ".repeat(300)}silk"
+  var player = player_with_saved(wording)
+  expect player.press(season).contains("Watertight")
+  expect App.restored(player.app.saved(), 1)?.desks[0].record?.shortest.text == wording
+}
+
 test "the chart shows what the wording pays, and which losses it gets wrong" {
   chart = screen_after("food=")
 

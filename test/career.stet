@@ -10,6 +10,7 @@ import tasks
 import extra/tui
 
 const down = "\x1b[B"
+const control_c = "\x03"
 
 // `screen` is a terminal emulator, on which the program's output is played.
 type Run { child: exec.Child, screen: tui.Pane }
@@ -47,6 +48,19 @@ fn Run.press(edit self, keys: Str, text: Str) {
     output = tasks.limit_waits(10s, () => terminal.next()) catch _ { none }
     _ = @screen.push(output else panic("it didn't show {text}, but {@text()}"))
   }
+}
+
+fn Run.send_and_wait_for_end(take self, keys: Str) {
+  terminal = Exec.stream(@child, :input) else panic("it has no terminal")
+
+  // Its output is read meanwhile, since it would stop once the terminal's buffer was full.
+  _ = tasks.all(
+    () => terminal.add(keys.bytes),
+    () => {
+      while terminal.next() is not none {}
+    },
+  )
+  _ = exec.wait_for_end(take @child)
 }
 
 fn Run.kill(take self) { _ = exec.stop(take @child, :kill, 5s) }
@@ -97,6 +111,31 @@ fn opens_the_same_career_from_any_folder(state_home: Setting) {
   io.remove_tree("home")
 }
 
+// As in a terminal that doesn't mark pastes.
+fn gets_through_50_kb_of_keys() {
+  var run = start(full_path("keys"))
+  run.press("", "0 levels won")
+  run.press("\r", "Season 1")
+  started = Clock.monotonic()
+  run.send_and_wait_for_end("the quick brown fox ".repeat(2500) + control_c)
+  took = Clock.monotonic() - started
+  if took > 20s { panic("50 KB of keys took {took}") }
+  Console.print("50 KB of keys took {took}")
+
+  var again = start(full_path("keys"))
+  again.press("", "0 levels won")
+  again.press("\r", " 40 of 2 words")
+}
+
+// By default, term_ui would pass on all after the first 16 MiB as a paste of its own.
+fn refuses_a_huge_paste_whole() {
+  var run = start(full_path("paste"))
+  run.press("", "0 levels won")
+  run.press("\rfood\x1b[200~{"x".repeat(16 << 20)} tea tea\x1b[201~!", "Hint")
+  run.press("", " 1 of 2 words")
+  run.press("", "A wording holds at most 200 characters.")
+}
+
 fn opens_quickly_after_200_commissions() {
   var run = start(full_path("long"))
   run.press("", "0 levels won")
@@ -123,5 +162,7 @@ fn main() {
   opens_the_same_career_from_any_folder("state")
   opens_the_same_career_from_any_folder("./state")
   opens_the_same_career_from_any_folder("~/.local/state")
+  gets_through_50_kb_of_keys()
+  refuses_a_huge_paste_whole()
   opens_quickly_after_200_commissions()
 }

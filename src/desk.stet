@@ -31,6 +31,10 @@ pub type Desk {
   claim if @game.is_won {
     @record is some(record) and record.shortest.word_count() <= @policy.word_count()
   }
+  // No edit lengthens a wording past 200 characters, though one from an old save may be longer.
+  claim every method {
+    @policy.text.char_count() <= max(200, (old self).policy.text.char_count())
+  }
   claim every method { @carries_on(old self) }
   claim every method except [replay] { @game.carries_on(old @game) }
 

@@ -48,3 +48,35 @@ test "a wording that has won can't be changed" {
   expect not desk.edit_wording(:key(:backspace, :plain))
   expect desk.editor.text() == "food silk"
 }
+
+type Edit = key(tui.Key, tui.Mods) | letter(Char) | paste(Text) | erase_word | undo
+
+fn Edit.event(self) -> tui.Event {
+  match self {
+    :key(key, mods) => :key(key, mods)
+    :letter(char) => :key(:char(char), :plain)
+    :paste(text) => :paste(text)
+    :erase_word => :key(:char('w'), :ctrl)
+    :undo => :key(:char('_'), :ctrl)
+  }
+}
+
+type NearTheLimit = Int where 190 <= it <= 210
+
+test "near the limit, an edit is made in full if it fits or doesn't lengthen, and else not at all" (
+  length: NearTheLimit,
+  edits: List<Edit>,
+) {
+  wording = "é ".repeat(length / 2) + "é".repeat(length % 2)
+  var desk =
+    Desk.restored(SavedDesk { ..desk_with("").saved(), wording }, 1) else panic("it's fair")
+  for step in edits {
+    before = copy desk.editor
+    var unlimited = copy before
+    expect desk.edit_wording(step.event()) == unlimited.handle_event(step.event())
+    count = unlimited.text().char_count()
+    expected = if count <= 200 or count <= before.text().char_count() { unlimited } else { before }
+    expect desk.editor.before_cursor == expected.before_cursor
+    expect desk.editor.after_cursor == expected.after_cursor
+  }
+}

@@ -40,6 +40,8 @@ None.
   Nothing else parts them, not even a dash or a zero-width space.
 - An unknown word, or a joiner with no phrase on one side, is unreadable and keeps the fleet in
   port. While she types, an unknown word or an empty phrase has no effect on any decision.
+- The notice that a wording holds at most 200 characters takes the place of the line of keys, until
+  the wording changes or she presses Enter. The space that Tab adds counts toward that limit.
 - Deciding words are never cut off at sea. If their sentence doesn't fit the line, they follow a
   bare `yes:` or `no:`.
 - The wording and its English reading share four rows. A wording of up to nine words on one row is

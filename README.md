@@ -43,6 +43,10 @@ back in English.
 | Esc | go to the list of levels, where `q` quits |
 | `r` | on the screen of a win, play that level again |
 
+A wording holds at most 200 characters, counted as Unicode code points. A key, a Tab, an undo or a
+marked paste that would lengthen it to more than that is refused whole. A longer wording or record
+that an earlier version saved opens whole, and the wording can be shortened.
+
 ## Hints
 The first hint shows the outline of the firm's wording. Each later one fills in the leftmost blank
 whose word you haven't got, or the leftmost blank if you've got the word of every one.
@@ -88,6 +92,8 @@ each key does its job, such as editing the wording.
 
 **Reading and deciding**
 - The policy that's judged, and that sails, is the text in the editor.
+- No edit lengthens a wording to more than 200 characters. That one which fits is made, and that one
+  which doesn't changes nothing, are only tested.
 - Words are parted just by spaces, tabs, line feeds, carriage returns, commas, full stops and
   semicolons. Other line breaks, such as U+2028, don't part them, though they show as a new row.
   That the spaces are just Unicode's space separators is only tested, on every character.

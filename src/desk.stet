@@ -7,6 +7,9 @@ import ./record { Record }
 import ./saved { SavedDesk, SavedRecord }
 import ./words { vocabulary }
 
+// Each key rereads the whole wording, so with no limit a long paste would take minutes.
+pub const max_wording_chars = 200
+
 pub type Desk {
   pub readonly game: Game,
   pub readonly editor: Editor,
@@ -16,6 +19,8 @@ pub type Desk {
   pub readonly shows_chart: Bool = false,
   // Why the fleet was last held back, until the wording changes.
   pub readonly objection: Objection? = none,
+  // Whether an edit has been refused as too long, since the wording changed or she tried to sail.
+  pub readonly has_refused_edit: Bool = false,
   // None until the level is first won.
   pub readonly record: Record? = none,
 }
@@ -71,14 +76,25 @@ pub fn Desk.edit_wording(edit self, event: tui.Event) -> Bool {
   @revise((edit editor) => editor.handle_event(event))
 }
 
-// Makes a change in the editor, and reads the policy again. A wording that has won stays as it is.
+// Makes a change in the editor, and reads the policy again. A wording that has won stays as it is,
+// and so does one that the change would lengthen past the limit.
 fn Desk.revise(edit self, change: fn(edit Editor) -> Bool) -> Bool {
   if @game.is_won { return false }
-  is_handled = change(edit @editor)
-  text = @editor.text()
+
+  // It's tried on a copy, so that a refusal leaves the cursor and the undo steps alone too.
+  var draft = copy @editor
+  is_handled = change(edit draft)
+  text = draft.text()
+  if text.char_count() > max(max_wording_chars, @policy.text.char_count()) {
+    @has_refused_edit = true
+    return is_handled
+  }
+
+  @editor = draft
   if text != @policy.text {
     @policy = Policy(text)
     @objection = none
+    @has_refused_edit = false
   }
 
   is_handled
@@ -140,6 +156,7 @@ pub fn Desk.sail(edit self) -> Outcome {
   outcome = @game.sail(@policy)
   if outcome is :won { @record = record_after_win(@record, @game, @policy) }
   @objection = if outcome is :held_back(objection) { objection } else { none }
+  @has_refused_edit = false
   if @sorted_cases().find_where(case => not case.is_settled_by(@policy)) is some(at) {
     @selected = at
   }

@@ -3,7 +3,7 @@ import extra/term_ui as ui
 import extra/tui { Run, Style, StyledRange }
 import ./app { App }
 import ./chart
-import ./desk { Desk }
+import ./desk { Desk, max_wording_chars }
 import ./game { Case, Game, Objection }
 import ./glossary
 import ./ink { aside, bad, faint, good, plain, run, strong }
@@ -183,6 +183,10 @@ fn ruling_line(case: Case, policy: Policy) {
 }
 
 fn footer(desk: Desk) {
+  if desk.has_refused_edit {
+    return ui.label("A wording holds at most {max_wording_chars} characters.", style: bad)
+  }
+
   if desk.objection is some(objection) {
     return ui.label(objection_text(objection, desk), style: bad)
   }

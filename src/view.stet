@@ -13,8 +13,12 @@ import ./voyage_view
 
 const voyage_step_time = 70ms
 
-// The list of losses never has the focus, since typing always goes to the wording.
-pub const options = ui.Options { theme: ui.Theme { inactive_selection: Style { reverse: true } } }
+pub const options = ui.Options {
+  // The list of losses never has the focus, since typing always goes to the wording.
+  theme: ui.Theme { inactive_selection: Style { reverse: true } },
+  // A paste has to arrive in one piece, or the end of one that's refused might fit.
+  max_paste_bytes: 1 << 56,
+}
 
 // Every screen is laid out for this size. A smaller one still works, but loses some of the text.
 const min_columns = 80

@@ -131,7 +131,10 @@ fn gets_through_50_kb_of_keys() {
 fn refuses_a_huge_paste_whole() {
   var run = start(full_path("paste"))
   run.press("", "0 levels won")
-  run.press("\rfood\x1b[200~{"x".repeat(16 << 20)} tea tea\x1b[201~!", "Hint")
+  run.press("\rfood", "Pay for food.")
+  run.press("\x1b[200~{"x".repeat((16 << 20) + 1)}", "")
+  _ = tasks.sleep(1s)
+  run.press(" tea tea\x1b[201~!", "Hint: cargo?")
   run.press("", " 1 of 2 words")
   run.press("", "A wording holds at most 200 characters.")
 }

@@ -1,7 +1,7 @@
 import random { Rng }
 import ./campaign { levels }
 import ./game { Case }
-import ./helpers { Intention, spaces, wording_of }
+import ./helpers { Intention, rare_line_breaks, spaces, wording_of }
 import ./level { Level }
 import ./loss { Cargo, Loss, all_losses }
 import ./policy { Policy, Verdict }
@@ -433,6 +433,13 @@ test "the rules name just the marks that are free" {
   }
 }
 
+fn Player.paste(edit self, text: Str) -> Text {
+  @act(:paste(text))
+  @press("")
+}
+
+fn Player.wording(self) -> Str { @app.desk().policy.text }
+
 // Opens the first level, and types or pastes the wording.
 fn player_with(wording: Text) -> Player {
   var player = Player()
@@ -456,6 +463,26 @@ test "Tab finishes the word after any kind of space" {
   expect player.press(season).contains("Watertight")
 }
 
+test "any kind of line break parts two words" {
+  var player = player_in_level(1, "")
+  screen = player.paste("food{each(rare_line_breaks)}silk")
+  expect screen.contains("2 of 2 words") and screen.contains("Pay for food or silk.")
+  expect player.press(season).contains("Watertight")
+}
+
+test "hints and Tab see the words on each side of any kind of line break" {
+  line_break = each(rare_line_breaks)
+  var hinted = player_in_level(1, ""), tabbed = player_in_level(1, "")
+  _ = (hinted.paste("food{line_break}wool"), tabbed.paste("food{line_break}sil"))
+  expect hinted.hint_after("!!") == "cargo? silk"
+  _ = tabbed.press("\t")
+  expect tabbed.wording() == "food{line_break}silk "
+}
+
+test "Ctrl-K and Ctrl-L are still keys, and not line breaks" {
+  expect player_in_level(1, "foodsilk{"\x1b[D".repeat(4)}\x0b\x0c").wording() == "food"
+}
+
 test "no kind of space saves a word, or costs one" {
   var three = player_with("food\u{202F}silk\u{3000}tea"), blank = player_with("\u{A0}")
   expect three.press("").contains("3 of 2 words") and three.press("\r").contains("Cut 1 word.")
@@ -469,13 +496,6 @@ test "a dash or a zero-width space makes one unknown word of two" {
 }
 
 const full_notice = "A wording holds at most 200 characters."
-
-fn Player.paste(edit self, text: Str) -> Text {
-  @act(:paste(text))
-  @press("")
-}
-
-fn Player.wording(self) -> Str { @app.desk().policy.text }
 
 test "keys past the 200th character are refused, and the desk says so" {
   text = "the quick brown fox ".repeat(10)

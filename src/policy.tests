@@ -1,5 +1,5 @@
 import unicode
-import ./helpers { spaces, wording_of }
+import ./helpers { rare_line_breaks, spaces, wording_of }
 import ./loss { all_losses }
 
 const tea_rats_sacks = Loss { cargo: :tea, cause: :rats, packing: :sacks }
@@ -61,9 +61,8 @@ expect Policy("except rats").flaw() == :nothing_before(0)
 expect Policy("food except").flaw() == :nothing_after(1)
 expect Policy("food except unless tins").flaw() == :nothing_after(1)
 
-fn parts_words(char: Char) -> Bool {
-  unicode.category(char) is :space_separator or "\t\r\n,.;".chars.has(char)
-}
+// Unicode's white space is just its space separators, its line breaks and the tab.
+fn parts_words(char: Char) -> Bool { char.is_space() or ",.;".chars.has(char) }
 
 fn typed_words_of(policy: Policy) -> List<Str> {
   List.filled_by(policy.word_count(), position => policy.typed_word(position))
@@ -84,12 +83,12 @@ test "of all characters, just the spaces, tabs, line breaks and free marks part 
   }
 }
 
-test "which spaces are between the words changes neither the count nor a decision" (
+test "which spaces or line breaks part the words changes neither the count nor a decision" (
   draft: List<(Word, u8)>,
 ) {
   plain = Policy(wording_of(draft.map(((word, _)) => word)))
-  spaced =
-    Policy(draft.map(((word, pick)) => "{word.spelling()}{spaces[pick % spaces.size]}").join(""))
+  gaps = spaces + rare_line_breaks + "\t\r\n".char_list()
+  spaced = Policy(draft.map(((word, pick)) => "{word.spelling()}{gaps[pick % gaps.size]}").join(""))
   expect typed_words_of(spaced) == typed_words_of(plain)
   expect all_losses().all(loss => spaced.decide(loss) == plain.decide(loss))
 }

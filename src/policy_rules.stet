@@ -7,19 +7,21 @@ part of policy
 spec fn is_gap(text: [u8], at: Int) -> Bool {
   at < 0
     or at >= text.size
-    or text[at] is ' ' | '\t' | '\r' | '\n' | ',' | '.' | ';'
+    or text[at] is ' ' | '\t' | '\n' | 0x0B | 0x0C | '\r' | ',' | '.' | ';'
     or wide_space_size(text, at) > 0
     or wide_space_size(text, at - 1) > 1
     or wide_space_size(text, at - 2) > 2
 }
 
-// How many bytes the space that starts here takes, if it's one of those beyond ASCII.
+// How many bytes the space or line break that starts here takes, if it's one of those beyond ASCII.
 spec fn wide_space_size(text: [u8], at: Int) -> Int {
   if at < 0 or at >= text.size { return 0 }
   match text[at..] {
+    [0xC2, 0x85, ..] => 2               // U+0085
     [0xC2, 0xA0, ..] => 2               // U+00A0
     [0xE1, 0x9A, 0x80, ..] => 3         // U+1680
     [0xE2, 0x80, 0x80..=0x8A, ..] => 3  // U+2000 to U+200A
+    [0xE2, 0x80, 0xA8..=0xA9, ..] => 3  // U+2028 and U+2029
     [0xE2, 0x80, 0xAF, ..] => 3         // U+202F
     [0xE2, 0x81, 0x9F, ..] => 3         // U+205F
     [0xE3, 0x80, 0x80, ..] => 3         // U+3000

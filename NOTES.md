@@ -15,7 +15,7 @@ None.
    allowance and the hints that I took, apart from the level's own title, brief and advice. So two
    intentions that have given me the same of those look the same on every screen.
 8. None of the twelve written levels can be won in fewer words than its allowance.
-9. Which kind of space I put between two words never changes the count or a decision.
+9. Which kind of space or line break parts two words never changes the count or a decision.
 10. Stopping and starting, however it happens, never changes an intention or takes back a mark,
     hint, season or win that I've seen, unless the screen said "Not saved".
 11. A record never gets worse, and its wording really wins its level.
@@ -37,7 +37,8 @@ None.
   don't matter.
 - Words are parted by any Unicode space separator (U+0020, U+00A0, U+1680, U+2000 to U+200A, U+202F,
   U+205F and U+3000), typed or pasted, and by tabs, line breaks, commas, full stops and semicolons.
-  Nothing else parts them, not even a dash or a zero-width space.
+  The line breaks are U+000A to U+000D, U+0085, U+2028 and U+2029, though a control key with one of
+  those codes is still a key. Nothing else parts words, not even a dash or a zero-width space.
 - An unknown word, or a joiner with no phrase on one side, is unreadable and keeps the fleet in
   port. While she types, an unknown word or an empty phrase has no effect on any decision.
 - The notice that a wording holds at most 200 characters takes the place of the line of keys, until

@@ -94,9 +94,8 @@ each key does its job, such as editing the wording.
 - The policy that's judged, and that sails, is the text in the editor.
 - No edit lengthens a wording to more than 200 characters. That one which fits is made, and that one
   which doesn't changes nothing, are only tested.
-- Words are parted just by spaces, tabs, line feeds, carriage returns, commas, full stops and
-  semicolons. Other line breaks, such as U+2028, don't part them, though they show as a new row.
-  That the spaces are just Unicode's space separators is only tested, on every character.
+- Words are parted just by spaces, tabs, line breaks, commas, full stops and semicolons. That the
+  spaces and line breaks are just Unicode's is only tested, on every character.
 - Every word counts toward the allowance, and is read as the word in the list with that spelling, if
   there is one. The clauses hold just those known words, in the order that they were typed.
 - A wording is readable just when every word is known, and every joiner (`also`, `except` or

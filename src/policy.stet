@@ -43,7 +43,11 @@ pub fn Policy.new(text: Str) -> Policy {
 }
 
 fn is_separator(char: Char) -> Bool {
-  is_space(char) or char is '\t' | '\r' | '\n' | ',' | '.' | ';'
+  is_space(char) or is_line_break(char) or char is '\t' | ',' | '.' | ';'
+}
+
+fn is_line_break(char: Char) -> Bool {
+  char is '\n' | '\u{B}' | '\u{C}' | '\r' | '\u{85}' | '\u{2028}' | '\u{2029}'
 }
 
 // These are Unicode's space separators, which are its category Zs.

@@ -495,6 +495,33 @@ test "a dash or a zero-width space makes one unknown word of two" {
   expect player.press("\r").contains("isn't in the word list.")
 }
 
+// Pastes the wording on a blank desk, and returns the last line once Enter has failed to sail.
+fn objection_to(wording: Str) -> Text {
+  var player = player_in_level(1, "")
+  _ = player.paste(wording)
+  screen = player.press("\r")
+  expect player.app.screen is :desk
+  screen.lines()[23].trim()
+}
+
+test "an unknown word is shown with a code for each character that isn't printable ASCII" {
+  (wording, shown) = each(
+    ("food\u{200B} silk", "food<U+200B>"),
+    ("\u{FEFF}food silk", "<U+FEFF>food"),
+    ("food\u{200B}silk", "food<U+200B>silk"),
+    ("fo\u{43E}d", "fo<U+043E>d"),
+    ("tea\u{1F375}", "tea<U+1F375>"),
+    ("Food-silk", "Food-silk"),
+    ("~\x7f!\x01", "~<U+007F>!<U+0001>"),
+  )
+
+  expect objection_to(wording) == "“{shown}” isn't in the word list."
+}
+
+test "a long objection is cut at the edge of the screen" {
+  expect objection_to("é".repeat(200)) == "“{"<U+00E9>".repeat(9)}<U+0…"
+}
+
 const full_notice = "A wording holds at most 200 characters."
 
 test "keys past the 200th character are refused, and the desk says so" {

@@ -518,6 +518,29 @@ test "an unknown word is shown with a code for each character that isn't printab
   expect objection_to(wording) == "“{shown}” isn't in the word list."
 }
 
+// Turns each code back into its character.
+fn read_back(shown: Str) -> Text {
+  (before, some(rest)) = shown.cut_text("<U+") else return shown
+  (digits, some(after)) = rest.cut('>') else panic("a code isn't closed")
+  expect digits.size >= 4 and digits == digits.upper_ascii()
+  code = digits.parse_digits(16) else panic("a code isn't hex")
+  char = Char.of(u32(code)) else panic("no character has that code")
+  expect char is not ' '..='~'
+  "{before}{char}{read_back(after)}"
+}
+
+// These fit the line, even as codes.
+type FewChars = List<Char> where 1 <= it.size <= 5
+
+test "whatever an unknown word holds, she can tell just what from the message" (chars: FewChars) {
+  set_time_limit(120s)
+  typed = Policy(chars.map(char => "{char}").join(""))
+  some(:unknown_word(at)) = typed.flaw() else return
+  (quoted, _) = objection_to(typed.text).cut_text("” isn't in the word list.")
+  shown = quoted.trim_prefix("“")
+  expect shown.chars.all(char => char is ' '..='~') and read_back(shown) == typed.typed_word(at)
+}
+
 test "a long objection is cut at the edge of the screen" {
   expect objection_to("é".repeat(200)) == "“{"<U+00E9>".repeat(9)}<U+0…"
 }

@@ -41,6 +41,8 @@ None.
   those codes is still a key. Nothing else parts words, not even a dash or a zero-width space.
 - An unknown word, or a joiner with no phrase on one side, is unreadable and keeps the fleet in
   port. While she types, an unknown word or an empty phrase has no effect on any decision.
+- The message about an unknown word shows each character of it that isn't printable ASCII by its
+  code, in at least four capital hex digits, as in “food<U+200B>”. It's cut at the screen's edge.
 - The notice that a wording holds at most 200 characters takes the place of the line of keys, until
   the wording changes or she presses Enter. The space that Tab adds counts toward that limit.
 - Deciding words are never cut off at sea. If their sentence doesn't fit the line, they follow a

@@ -207,7 +207,8 @@ fn footer(desk: Desk) {
 fn objection_text(objection: Objection, desk: Desk) -> Text {
   policy = desk.policy
   match objection {
-    :flawed(:unknown_word(at)) => "“{policy.typed_word(at)}” isn't in the word list."
+    :flawed(:unknown_word(at)) =>
+      "“{prose.spelled_out(policy.typed_word(at))}” isn't in the word list."
     :flawed(:nothing_before(at)) =>
       "“{policy.typed_word(at)}” needs a phrase before it, such as “all”."
     :flawed(:nothing_after(at)) =>

@@ -82,6 +82,21 @@ pub fn short_ruling(policy: Policy, loss: Loss, room: Size) -> Text {
   }
 }
 
+// Shows each character that isn't printable ASCII by its code, since it may be invisible, or look
+// just like a letter.
+pub fn spelled_out(word: Str) -> Text {
+  var shown = ""
+  for char in word.chars {
+    if char is ' '..='~' {
+      shown.push_char(char)
+    } else {
+      shown.add("<U+{Int(char).hex(4).upper_ascii()}>")
+    }
+  }
+
+  shown
+}
+
 // Says what the firm, whose mark this is, thinks of the policy's decision.
 pub table remark(decision: Verdict, mark: Verdict) -> Str {
   :pay    | :refuse => "The firm would have refused. The partners wince, and pay up."

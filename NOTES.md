@@ -58,7 +58,8 @@ None.
 - Hints cost nothing, but the result counts them beside the seasons. With no blank left, `!` counts
   nothing.
 - A hint goes by the wording as it is when she presses `!`, and its blank stays filled whatever she
-  types later. A word that an earlier hint showed isn't one that she's got until she types it.
+  types later. A word that an earlier hint showed isn't one that she's got until she types it, so a
+  hint may repeat an earlier hint's word in another blank.
 - If the firm uses a word twice, those are two blanks, and a hint fills one of them.
 - A save from before hints went by the wording opens with the blanks that it showed then, which are
   the leftmost.
@@ -73,7 +74,9 @@ None.
   too few losses for the seasons, more hints than there are, filled blanks that its hints couldn't
   have given, a win or a record that isn't one, or commissions that weren't won in turn.
 - A career that's already on a full disk opens, and says "Not saved". A new career on a full disk
-  doesn't start, and nor does any career in a folder that can't be written.
+  doesn't start, and nor does any career in a folder that can't be written. A full disk that's
+  reported on syncing a folder may keep a career from opening, unharmed.
+- Any signal can lose her typing since the last save while the terminal takes no output.
 - A save that failed may or may not have reached the disk, so until the next one, both it and the
   save before it count as the game's own. Any earlier save of its own counts as a change.
 - A link, a folder or a pipe in the save's place counts as a change, and so does another folder in

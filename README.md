@@ -53,7 +53,8 @@ whose word you haven't got, or the leftmost blank if you've got the word of ever
 
 You've got a word if that very word is anywhere in the wording on your desk, in any clause and
 whatever its capitals, even if the wording is unreadable or too long. A half-typed word doesn't
-count. A group doesn't count as its members, nor its members as the group.
+count. A group doesn't count as its members, nor its members as the group. A hint may repeat an
+earlier hint's word in another blank, if the firm uses it twice and you haven't typed it.
 
 ## Records and replays
 A level's record is the seasons and hints of your first win, and your shortest winning wording, the
@@ -75,12 +76,14 @@ is left where it is, and giving the full path in that variable opens it.
 
 A hint, a season, a win or a replay is saved before you see it. Your wording is saved then too, and
 when you leave the desk, press Ctrl-C, send SIGTERM or close the terminal. A kill loses at most your
-typing since the last save. So does a SIGTERM while the terminal has stopped taking output.
+typing since the last save. Any signal can lose that too, while the terminal takes no output.
 
 The game doesn't start if the save is damaged or unreadable, if another copy has it open, or if
-there's nowhere to save. It says why, exits with 1, and leaves the save alone. If a save fails
-during play, every screen says "Not saved" until one succeeds. Stopping tries once more, and if that
-fails too, it says so and `q` exits with 1.
+there's nowhere to save. It says why, exits with 1, and leaves the save alone. A full disk that's
+reported on syncing a folder may also keep a career from opening, unharmed.
+
+If a save fails during play, every screen says "Not saved" until one succeeds. Stopping tries once
+more, and if that fails too, it says so and `q` exits with 1.
 
 Quit before you put a backup back. If the save isn't, byte for byte, what this copy last read or
 wrote, the game leaves it alone, and that's a failed save. But it can't notice a swap in the middle

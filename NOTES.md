@@ -37,8 +37,9 @@ None.
   don't matter.
 - Words are parted by any Unicode space separator (U+0020, U+00A0, U+1680, U+2000 to U+200A, U+202F,
   U+205F and U+3000), typed or pasted, and by tabs, line breaks, commas, full stops and semicolons.
-  The line breaks are U+000A to U+000D, U+0085, U+2028 and U+2029, though a control key with one of
-  those codes is still a key. Nothing else parts words, not even a dash or a zero-width space.
+  Nothing else parts them, not even a dash or a zero-width space.
+- The line breaks are U+000A to U+000D, U+0085, U+2028 and U+2029. Outside a marked paste, all but
+  the last two arrive as control keys, and act as those. U+0085 then does nothing.
 - An unknown word, or a joiner with no phrase on one side, is unreadable and keeps the fleet in
   port. While she types, an unknown word or an empty phrase has no effect on any decision.
 - The message about an unknown word shows each character of it that isn't printable ASCII by its

@@ -95,8 +95,8 @@ each key does its job, such as editing the wording.
 
 **Reading and deciding**
 - The policy that's judged, and that sails, is the text in the editor.
-- No edit lengthens a wording to more than 200 characters. That one which fits is made, and that one
-  which doesn't changes nothing, are only tested.
+- No edit lengthens a wording to more than 200 characters. That an edit is refused only for that,
+  and then changes nothing, is only tested.
 - Words are parted just by spaces, tabs, line breaks, commas, full stops and semicolons. That the
   spaces and line breaks are just Unicode's is only tested, on every character.
 - Every word counts toward the allowance, and is read as the word in the list with that spelling, if

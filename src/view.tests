@@ -587,8 +587,8 @@ test "the notice of the limit lasts until the wording changes, or she presses En
 }
 
 // Opens the first level of a save from before there was a limit.
-fn player_with_saved(wording: Str) -> Player {
-  var career = App(levels(), 1).saved(), player = Player()
+fn player_with_saved(wording: Str, size: (Int, Int) = (80, 24)) -> Player {
+  var career = App(levels(), 1).saved(), player = Player(size)
   career.desks[0].wording = wording
   player.app = App.restored(career, 1) else panic("it breaks no rule")
   _ = player.press("\r")
@@ -672,9 +672,11 @@ test "no draft hides itself, the word list or the chart" (
   taller: Spare,
 ) {
   set_time_limit(120s)
-  var player = Player((80 + wider, 24 + taller))
-  _ = player.press("\r")
-  player.act(:paste(draft.map(((word, gap)) => "{word.spelling()}{gap.typed}").join("")))
+  text = draft.map(((word, gap)) => "{word.spelling()}{gap.typed}").join("")
+  can_be_pasted = text.char_count() <= 200
+  var player = player_with_saved(if can_be_pasted { "" } else { text }, (80 + wider, 24 + taller))
+  if can_be_pasted { player.act(:paste(text)) }
+  expect player.wording() == text
   (list, chart) = (player.press(""), player.press("="))
 
   desk = player.app.desk()

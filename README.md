@@ -9,13 +9,18 @@ find the cases that you failed to consider. It has twelve levels, and then makes
 It wants a terminal of at least 80 by 24.
 
 ## How to play
-The firm has marked some past losses as ones to pay or refuse. Type a policy that gets them all
-right inside the word allowance, and press Enter to sail. The fleet comes home with claims that your
-wording gets wrong. You win when there's none to find among all 360 possible losses.
+A loss is one cargo, lost to one cause, in one kind of packing. Every combination can happen, which
+makes 360 possible losses. The firm has marked some past ones to pay or refuse. Type a policy that's
+readable, gets them all right and fits the word allowance, and press Enter to sail. Until it does
+all three, the fleet stays in port. The fleet comes home with claims that your wording gets wrong,
+and you win when there's none to find.
+
+Every level is open from the start, and leaving one keeps its desk as it was. After the twelve
+written levels come commissions, which the game makes up. Winning the last one adds another.
 
 An allowance is the length of the firm's own wording, and no word of that can be struck out. None
-of the twelve written levels can be won in fewer words. A commission, which is a level that the game
-makes up, may happen to have a different, shorter winner, and that's a fair win.
+of the twelve written levels can be won in fewer words. A commission may happen to have a different,
+shorter winner, and that's a fair win.
 
 To try it, press Enter to open the first level, type `food`, and press Enter again.
 
@@ -28,8 +33,9 @@ To try it, press Enter to open the first level, type `food`, and press Enter aga
 | `tea except rats unless tins` | tea, but after rats only if it was in tins |
 
 Each `except` or `also` overrules all that comes before it, and `unless` only cancels the clause
-that it's in. Whatever isn't covered is refused. The screen lists every word, and reads your policy
-back in English.
+that it's in. Whatever isn't covered is refused. Every word counts toward the allowance, including
+`all`, `also`, `except` and `unless`, and capitals don't matter. The screen lists every word, and
+reads your policy back in English.
 
 | Key | What it does |
 |-|-|
@@ -48,13 +54,16 @@ marked paste that would lengthen it to more than that is refused whole. A longer
 that an earlier version saved opens whole, and the wording can be shortened.
 
 ## Hints
-The first hint shows the outline of the firm's wording. Each later one fills in the leftmost blank
-whose word you haven't got, or the leftmost blank if you've got the word of every one.
+Hints cost nothing, but your result counts them beside the seasons. The first shows the outline of
+the firm's wording. Each later one fills in the leftmost blank whose word you haven't got, or the
+leftmost blank if you've got the word of every one. A blank stays filled whatever you type later,
+and with no blank left, `!` counts nothing.
 
-You've got a word if that very word is anywhere in the wording on your desk, in any clause and
-whatever its capitals, even if the wording is unreadable or too long. A half-typed word doesn't
-count. A group doesn't count as its members, nor its members as the group. A hint may repeat an
-earlier hint's word in another blank, if the firm uses it twice and you haven't typed it.
+You've got a word if that very word is anywhere in the wording on your desk when you press `!`, in
+any clause and whatever its capitals, even if the wording is unreadable or too long. A half-typed
+word doesn't count, and nor does one that a hint has shown but you haven't typed. A group doesn't
+count as its members, nor its members as the group. A word that the firm uses twice is two blanks,
+so two hints may give the same word.
 
 ## Records and replays
 A level's record is the seasons and hints of your first win, and your shortest winning wording, the

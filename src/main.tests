@@ -2,6 +2,7 @@
 import sockets { FakeSignals }
 import system { FakeDisk, FakeEnv, FakeLog, FakeStdin, FakeStdout }
 import unix { FakeTerminal }
+import /test/keystrokes { control_c }
 
 with Env = FakeEnv { vars: Map.of_pairs([("HOME", "/home/ann")]) },
   Fs, Disk, FileInfo, FileControl = FakeDisk.new(),
@@ -21,7 +22,7 @@ test "q quits, and the terminal is put back" {
 
 test "Ctrl-C stops it on any screen, and isn't a success" {
   run_as_written()
-  Stdin.after(1s, each("\x03", "\rfo\x03", "\r?\x03", "\rfood\r\x03"))
+  Stdin.after(1s, each(control_c, "\rfo{control_c}", "\r?{control_c}", "\rfood\r{control_c}"))
   expect main() == 130
 }
 

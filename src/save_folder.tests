@@ -9,16 +9,11 @@ import ./campaign
 import ./level { Level }
 import ./main
 import ./policy { Policy }
+import /test/keystrokes { control_c, down, erase_line, escape, season, up }
 
 with scenarios
 
 const save_path = "/state/small-print/career"
-const down = "\x1b[B"
-const escape = "\x1b"
-const control_c = "\x03"
-
-// These keys sail, skip the voyage and go ashore.
-const season = "\r\r\r"
 
 fn in_scene(settings: [Str] = ["XDG_STATE_HOME=/state"], scene: fn()) {
   scenarios.run(main.main, autostart: false, settings: settings, scene)
@@ -143,7 +138,7 @@ test "hints are kept as they showed, though the wording that chose them has gone
   in_scene(() => {
     game = launch()
     _ = press(game, "{down.repeat(5)}\rfood except neglect!!", hint)
-    _ = press(game, "\x15food?", "How to play")  // Ctrl-U erases the wording.
+    _ = press(game, "{erase_line}food?", "How to play")
 
     again = relaunch(game, "q quit")
     expect press(again, "\r", hint).contains("1 of 5 words")
@@ -166,7 +161,7 @@ test "an old save opens with the hints that it showed, and goes on from them" {
     _ = press(again, "!", "Hint: food except neglect unless sealed")
     _ = press(again, " unless sealed{season}", "Won in 1 season, with 4 hints")
     _ = press(again, escape, "2 levels won")
-    _ = press(again, "{"\x1b[A".repeat(4)}\r", "Hint: cargo? cause? cause?")
+    _ = press(again, "{up.repeat(4)}\r", "Hint: cargo? cause? cause?")
   })
 }
 

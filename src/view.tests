@@ -9,13 +9,9 @@ import ./prose
 import ./saved { SavedRecord }
 import ./voyage { Voyage }
 import ./words { Word, vocabulary }
-
-const down = "\x1b[B"
-
-// These keys sail, skip the voyage and go ashore.
-const season = "\r\r\r"
-const escape = "\x1b"
-const erase_line = "\x15"
+import /test/keystrokes {
+  backspace, control_k, control_l, down, erase_line, escape, left, right, season, undo, up,
+}
 
 type Player { app: App, session: ui.Session }
 
@@ -111,7 +107,7 @@ test "a level that's won stays won, and is skipped on the way to the next" {
   expect player.press(escape).contains("1 level won")
   expect player.press("\r").contains("The firm's own wording")
   _ = player.press(escape)
-  expect player.press("\x1b[A\rfood silk{season}\r").contains(levels()[2].brief)
+  expect player.press("{up}\rfood silk{season}\r").contains(levels()[2].brief)
 }
 
 test "leaving a level keeps the work on its desk" {
@@ -119,7 +115,7 @@ test "leaving a level keeps the work on its desk" {
   _ = player.press("{down}\rcloth wat{escape}")
   expect player.press("{down}\r").contains(levels()[2].brief)
   _ = player.press(escape)
-  expect player.press("\x1b[A\rer").contains("Pay for cloth lost to water.")
+  expect player.press("{up}\rer").contains("Pay for cloth lost to water.")
 }
 
 test "q is a letter at the desk, and quits from the list of levels" {
@@ -310,7 +306,7 @@ test "each cell of the chart has the wording's verdict, or the firm's mark" (
 }
 
 test "keys at sea don't reach the wording" {
-  expect screen_after("food\rxyz\r\x7f\r").contains("Pay for food.")
+  expect screen_after("food\rxyz\r{backspace}\r").contains("Pay for food.")
 }
 
 test "hints appear above the wording, and are counted in the result" {
@@ -480,7 +476,7 @@ test "hints and Tab see the words on each side of any kind of line break" {
 }
 
 test "Ctrl-K and Ctrl-L are still keys, and not line breaks" {
-  expect player_in_level(1, "foodsilk{"\x1b[D".repeat(4)}\x0b\x0c").wording() == "food"
+  expect player_in_level(1, "foodsilk{left.repeat(4)}{control_k}{control_l}").wording() == "food"
 }
 
 test "no kind of space saves a word, or costs one" {
@@ -581,8 +577,8 @@ test "Tab is refused whole if its letters and its space don't all fit" {
 test "the notice of the limit lasts until the wording changes, or she presses Enter" {
   var player = player_in_level(1, "food and\r")
   expect player.paste("x".repeat(200)).contains(full_notice)
-  expect player.press("\x1b[D\x1b[C").contains(full_notice)
-  (key, last_line) = each(("\x7f", "Esc levels"), ("\r", "isn't in the word list."))
+  expect player.press("{left}{right}").contains(full_notice)
+  (key, last_line) = each((backspace, "Esc levels"), ("\r", "isn't in the word list."))
   expect player.press(key).contains(last_line)
 }
 
@@ -599,8 +595,8 @@ test "a longer wording that's saved opens whole, and can only be shortened" {
   var player = player_with_saved("food ".repeat(100))
   expect player.press("").contains("100 of 2 words")
   expect player.press("x").contains(full_notice) and player.wording() == "food ".repeat(100)
-  expect player.press("\x7f".repeat(5)).contains("99 of 2 words")
-  expect player.press("\x1f").contains(full_notice)  // Ctrl-_ is undo.
+  expect player.press(backspace.repeat(5)).contains("99 of 2 words")
+  expect player.press(undo).contains(full_notice)
   expect player.wording() == "food ".repeat(99)
 }
 
@@ -854,7 +850,7 @@ test "a replay can only shorten the record's wording" {
 test "the next level is one that was never won, even if another is being replayed" {
   var player = Player()
   _ = player.press("{down}\rcloth water mould{season}r{escape}")
-  expect player.press("\x1b[A\rfood silk{season}\r").contains(levels()[2].brief)
+  expect player.press("{up}\rfood silk{season}\r").contains(levels()[2].brief)
 }
 
 test "winning a commission again adds no other" {
@@ -1146,7 +1142,17 @@ test "a season doesn't show how many more losses the wording gets wrong" {
 test "every screen can be drawn at any size" (columns: Cells, rows: Cells) {
   set_time_limit(120s)
   var player = Player((columns, rows))
-  for keys in ["", "\r", "food ex!", "=", "?", "\r=\x7f\x7f\r", "\r", "\rsilk\r\r", "\r"] {
+  for keys in [
+    "",
+    "\r",
+    "food ex!",
+    "=",
+    "?",
+    "\r={backspace.repeat(2)}\r",
+    "\r",
+    "\rsilk\r\r",
+    "\r",
+  ] {
     _ = player.press(keys)
   }
 

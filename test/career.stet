@@ -8,9 +8,7 @@ import settings
 import system
 import tasks
 import extra/tui
-
-const down = "\x1b[B"
-const control_c = "\x03"
+import ./keystrokes { control_c, down }
 
 // `screen` is a terminal emulator, on which the program's output is played.
 type Run { child: exec.Child, screen: tui.Pane }

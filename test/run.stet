@@ -8,6 +8,7 @@ import settings
 import system
 import tasks
 import extra/tui
+import ./keystrokes { escape }
 
 // Plays the program's output on `screen`, which is a terminal emulator, until that shows `text`.
 fn wait_for(terminal: net.Conn, edit screen: tui.Pane, text: Str) {
@@ -37,7 +38,7 @@ fn main() {
   wait_for(terminal, edit screen, "The fleet is home")
   terminal.add("\r".bytes)
   wait_for(terminal, edit screen, "The firm's own wording")
-  terminal.add("\x1b".bytes)
+  terminal.add(escape.bytes)
   wait_for(terminal, edit screen, "won in 1 season")
   terminal.add("q".bytes)
 

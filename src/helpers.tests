@@ -1,6 +1,11 @@
+import ./level { Level }
+import ./policy { Policy }
 import ./words { Joiner, Term, Word }
 
 pub fn wording_of(chosen: [Word]) -> Text { chosen.map(word => word.spelling()).join(" ") }
+
+// Any nine words or fewer, readable or not.
+pub type Wording = List<Word> where it.size <= 9
 
 // A readable wording of at most nine words.
 pub data Intention { first: Term, rest: List<(Joiner?, Term)> } where rest.size <= 4
@@ -9,6 +14,16 @@ pub fn Intention.text(self) -> Text {
   pieces = @rest.map(((joiner, term)) => " {joiner?.name else ""} {term.spelling()}")
   @first.spelling() + pieces.join("")
 }
+
+pub fn level_of(intention: Str, first_impression: Str, allowance: Size = 9) -> Level {
+  Level("Title", "Brief", "Advice", Policy(intention), Policy(first_impression), allowance)
+}
+
+// A level that can be won with a word to spare.
+pub fn loose_level() -> Level { level_of(loose_intention, "food also crates", 5) }
+
+pub const loose_intention = "food also crates also luxury"
+pub const shorter_winner = "food luxury also crates"
 
 // Unicode's space separators, which are its category Zs.
 pub const spaces = (

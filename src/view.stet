@@ -11,7 +11,7 @@ import ./rules_view
 import ./victory_view
 import ./voyage_view
 
-const voyage_step_time = 70ms
+pub const voyage_step_time = 70ms
 
 pub const options = ui.Options {
   // The list of losses never has the focus, since typing always goes to the wording.

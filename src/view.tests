@@ -1,52 +1,22 @@
 import random { Rng }
 import ./campaign { levels }
 import ./game { Case }
-import ./helpers { Intention, rare_line_breaks, spaces, wording_of }
-import ./level { Level }
+import ./helpers {
+  Intention, Wording, level_of, loose_intention, loose_level, rare_line_breaks, shorter_winner,
+  spaces, wording_of,
+}
 import ./loss { Cargo, Loss, all_losses }
+import ./player {
+  Action, Cells, Player, career_of, career_with_saved, last_line, new_career, on_one_line,
+  player_in_level, row_of, screen_after,
+}
 import ./policy { Policy, Verdict }
 import ./prose
 import ./saved { SavedRecord }
-import ./voyage { Voyage }
 import ./words { Word, vocabulary }
 import /test/keystrokes {
   backspace, control_k, control_l, down, erase_line, escape, left, right, season, undo, up,
 }
-
-type Player { app: App, session: ui.Session }
-
-fn Player.new(size: (Int, Int) = (80, 24), seed: Int = 1) -> Player {
-  Player { app: App(levels(), seed), session: ui.Session.new(size, options.theme) }
-}
-
-fn Player.look(edit self) -> tui.Frame {
-  @session.render((edit provider) => with ui.View = edit provider { show(edit @app) })
-}
-
-fn Player.press(edit self, keys: Str) -> Text {
-  @session.send_keys(keys)
-  @look().text()
-}
-
-fn Player.watch(edit self, steps: Int) -> Text {
-  for _ in 0..steps {
-    @session.advance(voyage_step_time)
-    _ = @look()
-  }
-
-  @look().text()
-}
-
-// Returns the screen after these keys are typed in the first level, whose intention is "food silk".
-fn frame_after(keys: Str) -> tui.Frame {
-  var player = Player()
-  _ = player.press("\r{keys}")
-  player.look()
-}
-
-fn screen_after(keys: Str) -> Text { frame_after(keys).text() }
-
-fn on_one_line(screen: Str) -> Text { screen.words().list().join(" ") }
 
 // Returns the color of each row in the list of losses.
 fn loss_colors(frame: tui.Frame) -> List<tui.Color> {
@@ -63,14 +33,16 @@ test "the screen lists every word, and what each group stands for" {
 }
 
 test "losses change color on the key that finishes a word" {
-  expect loss_colors(frame_after("foo"))[..8]
-    == [:red, :red, :red, :red, :green, :green, :green, :green]
-  expect loss_colors(frame_after("food")) == List.filled(8, tui.Color.green)
-  expect screen_after("food").contains("All 8 right. Press Enter to sail.")
+  var player = player_in_level(1, "foo")
+  expect loss_colors(player.look())[..8] == [:red, :red, :red, :red, :green, :green, :green, :green]
+  screen = player.press("d")
+  expect loss_colors(player.look()) == List.filled(8, tui.Color.green)
+  expect screen.contains("All 8 right. Press Enter to sail.")
 }
 
 test "the deciding words are shown, and underlined in the wording" {
-  frame = frame_after("wool food ")
+  var player = player_in_level(1, "wool food ")
+  frame = player.look()
   expect frame.text().contains("yes: food") and frame.text().contains("no: not covered")
   expect frame.text().contains("Your policy pays, by “food”.")
   expect frame.runs()[3].filter(run => run.style.underline).map(run => run.text) == ["food"]
@@ -102,8 +74,7 @@ test "the firm's wording is shown after a win, and Enter goes on to the next lev
 }
 
 test "a level that's won stays won, and is skipped on the way to the next" {
-  var player = Player()
-  _ = player.press("{down}\rcloth water mould{season}")
+  var player = player_in_level(2, "cloth water mould{season}")
   expect player.press(escape).contains("1 level won")
   expect player.press("\r").contains("The firm's own wording")
   _ = player.press(escape)
@@ -111,24 +82,21 @@ test "a level that's won stays won, and is skipped on the way to the next" {
 }
 
 test "leaving a level keeps the work on its desk" {
-  var player = Player()
-  _ = player.press("{down}\rcloth wat{escape}")
+  var player = player_in_level(2, "cloth wat{escape}")
   expect player.press("{down}\r").contains(levels()[2].brief)
   _ = player.press(escape)
   expect player.press("{up}\rer").contains("Pay for cloth lost to water.")
 }
 
 test "q is a letter at the desk, and quits from the list of levels" {
-  var player = Player()
-  _ = player.press("\rq{escape}")
+  var player = player_in_level(1, "q{escape}")
   expect not player.session.has_quit()
   _ = player.press("q")
   expect player.session.has_quit()
 }
 
 test "every level can be won from the keyboard" {
-  var player = Player()
-  _ = player.press("\r")
+  var player = player_in_level(1)
   for level in levels() {
     expect player.press("{level.intention().text}{season}").contains("The firm's own wording")
     _ = player.press("\r")
@@ -139,9 +107,8 @@ test "every level can be won from the keyboard" {
 }
 
 test "hints lead all the way to a win, and a commission is followed by another" {
-  var player = Player()
-  hinted = player.press("{down.repeat(levels().size)}\r{"!".repeat(9)}")
-  wording = hinted.lines()[1].trim_prefix(" Hint: ")
+  var player = player_in_level(levels().size + 1)
+  wording = player.hint_after("!".repeat(9))
   expect player.press("{wording}{season}").contains("Watertight")
   expect player.press("\r").contains("Commission No. 2")
 }
@@ -170,17 +137,6 @@ test "a wording that pays too much is told that the firm would have refused" {
   expect home.count("✗ The firm would have refused.") == 3
 }
 
-// Returns the screen at the end of a voyage that brought just this case to the open desk.
-fn Player.voyage_with(self, case: Case) -> Text {
-  var voyage = Voyage.with_claims([case]), session = ui.Session.new((80, 24))
-  voyage.finish()
-  frame = session.render((edit provider) => with ui.View = edit provider {
-    voyage_view.show(voyage, @app.desk())
-  })
-
-  frame.text()
-}
-
 test "the firm's remark at sea follows its mark, whether or not the level is won" {
   var player = Player()
   _ = player.press(each("\rfood", "\rfood silk\r"))
@@ -197,14 +153,11 @@ test "the firm's remark at sea follows its mark, whether or not the level is won
 // Every word of these decides the loss. The second is as long as any that could sail.
 test "a long list of deciding words is shown whole at sea" {
   wording = each("fragile neglect except water wooden unless luxury sealed", "fragile ".repeat(9))
-  var player = Player()
-  _ = player.press("\r{wording}")
+  var player = player_in_level(1, wording)
   case = Case { loss: Loss { cargo: :china, cause: :leak, packing: :kegs }, mark: :refuse }
   expect player.voyage_with(case).contains("yes: {wording.trim()}")
   expect levels().all(level => level.allowance <= 9)
 }
-
-type Wording = List<Word> where it.size <= 9
 
 fn tells_ruling(screen: Str, policy: Policy, loss: Loss) -> Bool {
   reason = policy.quote(policy.deciding_words(loss))
@@ -219,8 +172,7 @@ fn tells_ruling(screen: Str, policy: Policy, loss: Loss) -> Bool {
 
 test "the desk and the sea both show each verdict, with just its deciding words" (chosen: Wording) {
   set_time_limit(120s)
-  var player = Player()
-  _ = player.press("\r")
+  var player = player_in_level(1)
   player.act(:paste(wording_of(chosen)))
   policy = Policy(wording_of(chosen))
   for case in player.app.desk().sorted_cases() {
@@ -233,22 +185,15 @@ test "the desk and the sea both show each verdict, with just its deciding words"
   }
 }
 
-// Opens the last written level, sails a season, and then replaces the wording.
-fn player_after_a_season(wording: Str, seed: Int) -> Player {
-  var player = Player(seed: seed)
-  _ = player.press("{down.repeat(11)}\rluxury peril{season}{erase_line}")
-  player.act(:paste(wording))
-  expect player.app.desk().game.cases.size == 11 and player.app.desk().policy.text == wording
-  player
-}
-
 test "each row of the list has its loss, its mark and its last deciding words" (
   chosen: Wording,
   seed: Int,
 ) {
   set_time_limit(120s)
   policy = Policy(wording_of(chosen))
-  var player = player_after_a_season(policy.text, seed)
+  var player = player_in_level(12, "luxury peril{season}{erase_line}", new_career(seed))
+  player.act(:paste(policy.text))
+  expect player.app.desk().game.cases.size == 11 and player.wording() == policy.text
   rows = player.look().runs().filter_map(row => {
     row.first_where(run => run.text.starts_with("✓ ") or run.text.starts_with("✗ "))
   })
@@ -289,7 +234,9 @@ test "each cell of the chart has the wording's verdict, or the firm's mark" (
 ) {
   set_time_limit(120s)
   policy = Policy(wording_of(chosen))
-  var player = player_after_a_season(policy.text, seed)
+  var player = player_in_level(12, "luxury peril{season}{erase_line}", new_career(seed))
+  player.act(:paste(policy.text))
+  expect player.app.desk().game.cases.size == 11 and player.wording() == policy.text
   screen = player.press("=")
   lines = screen.lines()
   for loss in all_losses() {
@@ -316,18 +263,6 @@ test "hints appear above the wording, and are counted in the result" {
   expect screen_after("food silk{season}").contains("Won in 1 season, unaided")
 }
 
-// Opens a level, counting from 1, and types the wording.
-fn player_in_level(number: Int, wording: Str) -> Player {
-  var player = Player()
-  _ = player.press("{down.repeat(number - 1)}\r{wording}")
-  player
-}
-
-// Returns the line of hints after these keys.
-fn Player.hint_after(edit self, keys: Str) -> Text {
-  @press(keys).lines()[1].trim().trim_prefix("Hint: ")
-}
-
 test "a hint passes over a word that she's got, until no other is left" {
   var player = player_in_level(1, "food")
   expect player.hint_after("!") == "cargo? cargo?"
@@ -340,7 +275,7 @@ test "a hint passes over a word that she's got, until no other is left" {
 }
 
 test "under a blank wording, hints fill in from the left" {
-  var player = player_in_level(6, "")
+  var player = player_in_level(6)
   expect player.hint_after("!!") == "food except cause? unless packing?"
   expect player.hint_after("!") == "food except neglect unless packing?"
 }
@@ -381,15 +316,15 @@ test "with no blank left, a hint isn't counted" {
 }
 
 test "a word that the firm uses twice is two blanks" {
-  var player = player_against("tea fire also tea rats", "tea fire")
+  var player = Player(career_of(level_of("tea fire also tea rats", "tea fire")))
   expect player.hint_after("\rfire!!") == "tea cause? also cargo? cause?"
-  var typist = Player { app: copy player.app, session: ui.Session.new((80, 24), options.theme) }
+  var typist = Player(copy player.app)
   expect player.hint_after("!") == "tea cause? also tea cause?"
   expect typist.hint_after(" tea!") == "tea cause? also cargo? rats"
 }
 
 test "a hint goes by the wording as it was at the key, and stays as the wording changes" {
-  var player = player_in_level(6, "")
+  var player = player_in_level(6)
   expect player.hint_after("!food! neglect") == "cargo? except neglect unless packing?"
   expect player.hint_after(erase_line) == "cargo? except neglect unless packing?"
   expect player.hint_after("sealed!") == "food except neglect unless packing?"
@@ -402,7 +337,7 @@ test "a replay's hints start afresh, and go by its own wording" {
 }
 
 test "a commission's hints pass over her words too" {
-  var player = player_in_level(13, "")
+  var player = player_in_level(13)
   intended = Policy(player.app.desk().game.saved().intention).known_words()
   terms = intended.filter(word => word is not :joiner(_) | :term(:everything))
   lacking = terms[terms.size - 1]
@@ -429,38 +364,30 @@ test "the rules name just the marks that are free" {
   }
 }
 
-fn Player.paste(edit self, text: Str) -> Text {
-  @act(:paste(text))
-  @press("")
-}
-
-fn Player.wording(self) -> Str { @app.desk().policy.text }
-
-// Opens the first level, and types or pastes the wording.
-fn player_with(wording: Text) -> Player {
-  var player = Player()
-  _ = player.press("\r")
-  player.act(each(Action.text(wording), Action.paste(wording)))
-  player
+// Enters the text both ways in turn, and returns the screen.
+fn type_or_paste(edit player: Player, text: Str) -> Text {
+  player.act(each(Action.text(text), Action.paste(text)))
+  player.look().text()
 }
 
 test "any kind of space parts two words" {
-  var player = player_with("food{each(spaces)}silk")
-  screen = player.press("")
+  var player = player_in_level(1)
+  screen = type_or_paste(edit player, "food{each(spaces)}silk")
   expect screen.contains("2 of 2 words") and screen.contains("Pay for food or silk.")
   expect player.press(season).contains("Watertight")
 }
 
 test "Tab finishes the word after any kind of space" {
   space = each(spaces)
-  var player = player_with("food{space}sil")
+  var player = player_in_level(1)
+  _ = type_or_paste(edit player, "food{space}sil")
   _ = player.press("\t")
-  expect player.app.desk().policy.text == "food{space}silk "
+  expect player.wording() == "food{space}silk "
   expect player.press(season).contains("Watertight")
 }
 
 test "any kind of line break parts two words" {
-  var player = player_in_level(1, "")
+  var player = player_in_level(1)
   screen = player.paste("food{each(rare_line_breaks)}silk")
   expect screen.contains("2 of 2 words") and screen.contains("Pay for food or silk.")
   expect player.press(season).contains("Watertight")
@@ -468,7 +395,7 @@ test "any kind of line break parts two words" {
 
 test "hints and Tab see the words on each side of any kind of line break" {
   line_break = each(rare_line_breaks)
-  var hinted = player_in_level(1, ""), tabbed = player_in_level(1, "")
+  var hinted = player_in_level(1), tabbed = player_in_level(1)
   _ = (hinted.paste("food{line_break}wool"), tabbed.paste("food{line_break}sil"))
   expect hinted.hint_after("!!") == "cargo? silk"
   _ = tabbed.press("\t")
@@ -480,24 +407,25 @@ test "Ctrl-K and Ctrl-L are still keys, and not line breaks" {
 }
 
 test "no kind of space saves a word, or costs one" {
-  var three = player_with("food\u{202F}silk\u{3000}tea"), blank = player_with("\u{A0}")
-  expect three.press("").contains("3 of 2 words") and three.press("\r").contains("Cut 1 word.")
-  expect blank.press("").contains("0 of 2 words")
+  var three = player_in_level(1), blank = player_in_level(1)
+  expect type_or_paste(edit three, "food\u{202F}silk\u{3000}tea").contains("3 of 2 words")
+  expect three.press("\r").contains("Cut 1 word.")
+  expect type_or_paste(edit blank, "\u{A0}").contains("0 of 2 words")
 }
 
 test "a dash or a zero-width space makes one unknown word of two" {
-  var player = player_with(each("food-silk", "food\u{200B}silk"))
-  expect player.press("").contains("1 of 2 words")
+  var player = player_in_level(1)
+  expect type_or_paste(edit player, each("food-silk", "food\u{200B}silk")).contains("1 of 2 words")
   expect player.press("\r").contains("isn't in the word list.")
 }
 
 // Pastes the wording on a blank desk, and returns the last line once Enter has failed to sail.
 fn objection_to(wording: Str) -> Text {
-  var player = player_in_level(1, "")
+  var player = player_in_level(1)
   _ = player.paste(wording)
   screen = player.press("\r")
   expect player.app.screen is :desk
-  screen.lines()[23].trim()
+  last_line(screen)
 }
 
 test "an unknown word is shown with a code for each character that isn't printable ASCII" {
@@ -559,7 +487,7 @@ test "a paste that's too long is refused whole" {
 }
 
 test "the limit counts code points, and not bytes, columns or what looks like one letter" {
-  var player = player_in_level(1, "")
+  var player = player_in_level(1)
   expect player.paste(each("food{"\u{3000}".repeat(193)}silk", "e{"\u{301}".repeat(200)}"))
     .contains(full_notice)
   expect player.wording() == ""
@@ -569,7 +497,7 @@ test "the limit counts code points, and not bytes, columns or what looks like on
 
 test "Tab is refused whole if its letters and its space don't all fit" {
   wording = "food{" ".repeat(each(192, 193))}sil"
-  var player = player_in_level(1, "")
+  var player = player_in_level(1)
   _ = player.paste(wording)
   expect player.press("\t").contains(full_notice) and player.wording() == wording
 }
@@ -578,21 +506,12 @@ test "the notice of the limit lasts until the wording changes, or she presses En
   var player = player_in_level(1, "food and\r")
   expect player.paste("x".repeat(200)).contains(full_notice)
   expect player.press("{left}{right}").contains(full_notice)
-  (key, last_line) = each((backspace, "Esc levels"), ("\r", "isn't in the word list."))
-  expect player.press(key).contains(last_line)
-}
-
-// Opens the first level of a save from before there was a limit.
-fn player_with_saved(wording: Str, size: (Int, Int) = (80, 24)) -> Player {
-  var career = App(levels(), 1).saved(), player = Player(size)
-  career.desks[0].wording = wording
-  player.app = App.restored(career, 1) else panic("it breaks no rule")
-  _ = player.press("\r")
-  player
+  (key, footer) = each((backspace, "Esc levels"), ("\r", "isn't in the word list."))
+  expect player.press(key).contains(footer)
 }
 
 test "a longer wording that's saved opens whole, and can only be shortened" {
-  var player = player_with_saved("food ".repeat(100))
+  var player = player_in_level(1, career: career_with_saved("food ".repeat(100)))
   expect player.press("").contains("100 of 2 words")
   expect player.press("x").contains(full_notice) and player.wording() == "food ".repeat(100)
   expect player.press(backspace.repeat(5)).contains("99 of 2 words")
@@ -602,7 +521,7 @@ test "a longer wording that's saved opens whole, and can only be shortened" {
 
 test "a longer wording that's saved can win, and its record opens whole" {
   wording = "food{" ".repeat(300)}silk"
-  var player = player_with_saved(wording)
+  var player = player_in_level(1, career: career_with_saved(wording))
   expect player.press(season).contains("Watertight")
   expect App.restored(player.app.saved(), 1)?.desks[0].record?.shortest.text == wording
 }
@@ -641,8 +560,7 @@ test "nothing on the desk is cut off at 80 by 24, in any level" {
 }
 
 test "a wording that's pasted with its line break hides nothing" {
-  var player = Player()
-  _ = player.press("\r")
+  var player = player_in_level(1)
   player.act(:paste("food silk\n"))
   expect player.press("=").contains("food silk")
   expect player.press("=").contains("all  also  except  unless")
@@ -670,7 +588,9 @@ test "no draft hides itself, the word list or the chart" (
   set_time_limit(120s)
   text = draft.map(((word, gap)) => "{word.spelling()}{gap.typed}").join("")
   can_be_pasted = text.char_count() <= 200
-  var player = player_with_saved(if can_be_pasted { "" } else { text }, (80 + wider, 24 + taller))
+  career = career_with_saved(if can_be_pasted { "" } else { text })
+  var player = Player(career, (80 + wider, 24 + taller))
+  _ = player.press("\r")
   if can_be_pasted { player.act(:paste(text)) }
   expect player.wording() == text
   (list, chart) = (player.press(""), player.press("="))
@@ -699,40 +619,9 @@ test "the wordiest policies that could sail are read back whole" {
   expect on_one_line(screen).contains(prose.reading(Policy(wording)))
 }
 
-type Action =
-  | word(Word)
-  | text(Text)
-  | paste(Text)
-  | key(tui.Key, tui.Mods)
-  | offered(u8)
-  | sail_a_season
-  | resize(Cells, Cells)
-  | wait
-
-type Cells = Int where 0 <= it <= 120
-
-fn Player.act(edit self, action: Action) {
-  match action {
-    :word(word) => @session.send_keys("{word.spelling()} ")
-    :text(text) => @session.send_keys(text)
-    :paste(text) => @session.send_event(:paste(text))
-    :key(key, mods) => @session.send_event(:key(key, mods))
-    :offered(choice) => {
-      events = @session.active_events()
-      if not events.is_empty() { @session.send_event(events[choice % events.size]) }
-    }
-    :sail_a_season => @session.send_keys(season)
-    :resize(columns, rows) => @session.resize((columns, rows))
-    :wait => @session.advance(1s)
-  }
-
-  _ = @look()
-}
-
 test "whatever she does, the policy is what's typed and no mark changes" (actions: List<Action>) {
   set_time_limit(480s)
-  var player = Player()
-  _ = player.press("\rfood ")
+  var player = player_in_level(1, "food ")
   for action in actions {
     before = player.app.desks.map(desk => desk.game.cases)
     (open, was_at_win) = (player.app.current, player.app.screen is :victory)
@@ -764,33 +653,11 @@ table keys_named(name: Str) -> List<tui.Key> {
 test "every screen listens for each key that its last line offers" {
   var player = Player()
   _ = player.press(each("", "\r", "\r=", "\r?", "\rfood\r", "\rfood\r\r", "\rfood silk{season}"))
-  for offer in player.look().text().lines()[23].trim().split_text("   ") {
+  for offer in last_line(player.look().text()).split_text("   ") {
     for key in keys_named(offer.trim().cut(' ').0) {
       expect player.session.active_events().has(:key(key, :plain))
     }
   }
-}
-
-// Starts a game of one level. Two of these open with the same losses if their intentions and first
-// impressions disagree about the same ones.
-fn player_against(
-  intention: Str,
-  first_impression: Str,
-  allowance: Size = 9,
-  seed: Int = 1,
-) -> Player {
-  level = Level("Title", "Brief", "Advice", Policy(intention), Policy(first_impression), allowance)
-  Player { app: App([level], seed), session: ui.Session.new((80, 24), options.theme) }
-}
-
-// "food luxury also crates" wins this too, with a word to spare.
-const loose_intention = "food also crates also luxury"
-
-fn player_of_loose_level() -> Player { player_against(loose_intention, "food also crates", 5) }
-
-// Returns the row of the list that has this title.
-fn row_of(screen: Str, title: Str) -> Text {
-  on_one_line(screen.lines().first_where(line => line.contains(title)) else panic("it has no row"))
 }
 
 test "a win's screen shows the record, and the whole chart" {
@@ -802,14 +669,12 @@ test "a win's screen shows the record, and the whole chart" {
 
 test "the list has a star just for a wording that's under the allowance" {
   (wording, star) = each((loose_intention, ""), ("food, luxury also crates", " ★ 4"))
-  var player = player_of_loose_level()
-  _ = player.press("\r{wording}{season}")
+  var player = player_in_level(1, "{wording}{season}", career_of(loose_level()))
   expect row_of(player.press(escape), "Title").ends_with("5 words ✓ won in 1 season, unaided{star}")
 }
 
 test "r starts a won level again, and the first win stands" {
-  var player = Player()
-  _ = player.press("\rfood{season} silk{season}")
+  var player = player_in_level(1, "food{season} silk{season}")
   opening = copy player.app.desk().game.cases[..8]
   desk = player.press("r")
   expect desk.contains("Season 1")
@@ -832,31 +697,28 @@ test "r clears a desk only from the screen of its win" {
   _ = player.press(each("\r", "\rfood silk{season}r"))
   expect player.press("food\rr\rr\r?r\r{escape}").contains("The Senior Partner")
   _ = player.press("r\rr")
-  expect player.app.desk().policy.text == "foodr" and player.app.desk().game.cases.size == 11
+  expect player.wording() == "foodr" and player.app.desk().game.cases.size == 11
 }
 
 test "a replay can only shorten the record's wording" {
-  var player = player_of_loose_level()
-  _ = player.press("\r{loose_intention}{season}")
-  for wording in ["food luxury also crates", "crates also luxury food", loose_intention] {
+  var player = player_in_level(1, "{loose_intention}{season}", career_of(loose_level()))
+  for wording in [shorter_winner, "crates also luxury food", loose_intention] {
     won = on_one_line(player.press("r!{wording}{season}"))
     expect won.contains("Your wording {wording} The")
-    expect won.contains("4 words at best food luxury also crates")
+    expect won.contains("4 words at best {shorter_winner}")
     expect row_of(player.press(escape), "Title").ends_with("won in 1 season, unaided ★ 4")
     _ = player.press("\r")
   }
 }
 
 test "the next level is one that was never won, even if another is being replayed" {
-  var player = Player()
-  _ = player.press("{down}\rcloth water mould{season}r{escape}")
+  var player = player_in_level(2, "cloth water mould{season}r{escape}")
   expect player.press("{up}\rfood silk{season}\r").contains(levels()[2].brief)
 }
 
 test "winning a commission again adds no other" {
-  var player = Player()
-  hinted = player.press("{down.repeat(levels().size)}\r{"!".repeat(9)}")
-  wording = hinted.lines()[1].trim_prefix(" Hint: ")
+  var player = player_in_level(levels().size + 1)
+  wording = player.hint_after("!".repeat(9))
   expect player.press("{wording}{season}r{wording}{season}").contains("Won in 1 season, unaided")
   expect player.app.desks.size == 14 and player.press("\r").contains("Commission No. 2")
 }
@@ -864,16 +726,16 @@ test "winning a commission again adds no other" {
 // The wording "food" happens to bring the same claims from both of these.
 fn twins() -> (Player, Player) {
   (
-    player_against("food also silk unless crew", "food also silk crew"),
-    player_against("food also silk unless pirates", "food also silk pirates"),
+    Player(career_of(level_of("food also silk unless crew", "food also silk crew"))),
+    Player(career_of(level_of("food also silk unless pirates", "food also silk pirates"))),
   )
 }
 
 // These differ in their length, their outline, and how much they pay.
 fn strangers() -> (Player, Player) {
   (
-    player_against("food", "all except neglect unless tins"),
-    player_against("all except neglect unless tins", "food"),
+    Player(career_of(level_of("food", "all except neglect unless tins"))),
+    Player(career_of(level_of("all except neglect unless tins", "food"))),
   )
 }
 
@@ -919,8 +781,8 @@ test "any two intentions look the same, until the fleet sails or she takes a hin
   chosen: Wording,
 ) {
   set_time_limit(120s)
-  var first = player_against(one.text(), other.text())
-  var second = player_against(other.text(), one.text())
+  var first = Player(career_of(level_of(one.text(), other.text())))
+  var second = Player(career_of(level_of(other.text(), one.text())))
   for keys in ["", "\r", wording_of(chosen), down, "=", "?", "\r=", escape, "\r", " rubbish\r"] {
     _ = (first.press(keys), second.press(keys))
     expect first.has_been_told_as_much(second)
@@ -934,8 +796,8 @@ type Pair { first: Player, second: Player }
 // Returns the first pair of such games in which these keys happen to bring the same marks.
 fn pair_by_luck(one: Str, other: Str, first_impression: Str, allowance: Size, keys: Str) -> Pair {
   for seed in 0..10_000 {
-    var first = player_against(one, first_impression, allowance, seed)
-    var second = player_against(other, first_impression, allowance, seed)
+    var first = Player(career_of(level_of(one, first_impression, allowance), seed))
+    var second = Player(career_of(level_of(other, first_impression, allowance), seed))
     _ = (first.press(keys), second.press(keys))
     if first.has_been_told_as_much(second) { return Pair { first, second } }
   }
@@ -969,8 +831,8 @@ test "a hint doesn't show whether the larder's let-out is sealed or wooden" {
 test "a hint that passes over her words doesn't show which of them is where" {
   set_time_limit(120s)
   var pair = Pair {
-    first: player_against("food silk except rats", "food silk"),
-    second: player_against("silk food except rats", "food silk"),
+    first: Player(career_of(level_of("food silk except rats", "food silk"))),
+    second: Player(career_of(level_of("silk food except rats", "food silk"))),
   }
 
   pair.press("\rsilk food!!")
@@ -1035,8 +897,8 @@ fn play_both(one: Policy, other: Policy, steps: [Step], seed: Int) -> Game {
   allowance = 9 + 3 * 4  // This leaves room for the clauses of `wrong_about`.
   var rng = random.new(seed)
   var pair = Pair {
-    first: player_against(one.text, other.text, allowance, seed),
-    second: player_against(other.text, one.text, allowance, seed),
+    first: Player(career_of(level_of(one.text, other.text, allowance), seed)),
+    second: Player(career_of(level_of(other.text, one.text, allowance), seed)),
   }
 
   pair.press("\r")
@@ -1120,8 +982,8 @@ test "no word of the vocabulary shows after a season or a hint" {
   if one.flaw() is not none { return }
   other = changed_from(one, one.word_count() - 1, edit rng)
   var pair = Pair {
-    first: player_against(one.text, "all"),
-    second: player_against(other.text, "all"),
+    first: Player(career_of(level_of(one.text, "all"))),
+    second: Player(career_of(level_of(other.text, "all"))),
   }
 
   for keys in [each("\r", "\r!"), "all\r"] { pair.press(keys) }
@@ -1141,7 +1003,7 @@ test "a season doesn't show how many more losses the wording gets wrong" {
 
 test "every screen can be drawn at any size" (columns: Cells, rows: Cells) {
   set_time_limit(120s)
-  var player = Player((columns, rows))
+  var player = Player(size: (columns, rows))
   for keys in [
     "",
     "\r",
@@ -1160,7 +1022,7 @@ test "every screen can be drawn at any size" (columns: Cells, rows: Cells) {
 }
 
 test "a window that's too small says so" {
-  var small = Player(each((79, 24), (80, 23))), enough = Player()
+  var small = Player(size: each((79, 24), (80, 23))), enough = Player()
   expect small.press("\r").contains("Enlarge the window to 80 by 24.")
   expect not enough.press("\r").contains("Enlarge")
 }
@@ -1180,12 +1042,11 @@ test "every screen says Not saved after a save fails, and the warning hides noth
 }
 
 test "the longest titles and records fit, in the list and on a win's screen" {
-  var career = App(levels(), 1).saved()
+  var career = new_career().saved()
   career.desks[0].game.allowance = 5
   career.desks[0].game.intention = "food also silk also tea"
   career.desks[0].record = SavedRecord { seasons: 352, hints: 4, shortest: "food silk" }
-  var player = Player()
-  player.app = App.restored(career, 1) else panic("it breaks no rule")
+  var player = Player(App.restored(career, 1) else panic("it breaks no rule"))
   list = player.press("")
   expect row_of(list, "Grocer").ends_with("5 words ✓ won in 352 seasons, with 4 hints ★ 2")
   for level in levels() { expect list.contains(level.title) }

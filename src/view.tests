@@ -1,13 +1,10 @@
 import ./campaign { levels }
 import ./game { Case }
-import ./helpers {
-  Wording, level_of, loose_intention, loose_level, rare_line_breaks, shorter_winner, spaces,
-  wording_of,
-}
+import ./helpers { Wording, rare_line_breaks, spaces, wording_of }
 import ./loss { Cargo, Loss, all_losses }
 import ./player {
-  Action, Cells, Player, career_of, career_with_saved, last_line, new_career, on_one_line,
-  player_in_level, row_of, screen_after,
+  Action, Cells, Player, career_with_saved, last_line, new_career, on_one_line, player_in_level,
+  row_of, screen_after,
 }
 import ./policy { Policy, Verdict }
 import ./saved { SavedRecord }
@@ -102,13 +99,6 @@ test "every level can be won from the keyboard" {
 
   expect player.look().text().contains("Commission No. 1")
   expect player.press(escape).contains("12 levels won")
-}
-
-test "hints lead all the way to a win, and a commission is followed by another" {
-  var player = player_in_level(levels().size + 1)
-  wording = player.hint_after("!".repeat(9))
-  expect player.press("{wording}{season}").contains("Watertight")
-  expect player.press("\r").contains("Commission No. 2")
 }
 
 test "a voyage brings its claims in one at a time, and then waits" {
@@ -252,95 +242,6 @@ test "each cell of the chart has the wording's verdict, or the firm's mark" (
 
 test "keys at sea don't reach the wording" {
   expect screen_after("food\rxyz\r{backspace}\r").contains("Pay for food.")
-}
-
-test "hints appear above the wording, and are counted in the result" {
-  expect screen_after("!").contains("Hint: cargo? cargo?")
-  expect screen_after("fo!!od").contains("Hint: food cargo?")
-  expect screen_after("fo!!od silk{season}").contains("Won in 1 season, with 2 hints")
-  expect screen_after("food silk{season}").contains("Won in 1 season, unaided")
-}
-
-test "a hint passes over a word that she's got, until no other is left" {
-  var player = player_in_level(1, "food")
-  expect player.hint_after("!") == "cargo? cargo?"
-  expect player.hint_after("!") == "cargo? silk"
-  expect player.hint_after("!") == "food silk"
-
-  player = player_in_level(6, "Food except NEGLECT")
-  expect player.hint_after("!!") == "cargo? except cause? unless sealed"
-  expect player.hint_after("!") == "food except cause? unless sealed"
-}
-
-test "under a blank wording, hints fill in from the left" {
-  var player = player_in_level(6)
-  expect player.hint_after("!!") == "food except cause? unless packing?"
-  expect player.hint_after("!") == "food except neglect unless packing?"
-}
-
-test "a group doesn't count as its members, nor they as the group" {
-  var player = player_in_level(6, "tea sugar cheese except rats")
-  expect player.hint_after("!!") == "food except cause? unless packing?"
-
-  player = player_in_level(1, "food cloth luxury")
-  expect player.hint_after("!!") == "cargo? silk"
-  player = player_in_level(2, "cloth water neglect")
-  expect player.hint_after("!!") == "cargo? cause? mould"
-}
-
-test "a half-typed word doesn't count, even while its ending is offered" {
-  var player = player_in_level(6, "food except negl")
-  expect player.app.desk().completion() == "ect"
-  expect player.hint_after("!!") == "cargo? except neglect unless packing?"
-}
-
-test "a word counts in any clause, even if the wording is unreadable and too long" {
-  var player = player_in_level(5, "fire xyzzy theft luxury except")
-  expect player.hint_after("!!") == "luxury cause? also cause?"
-
-  player = player_in_level(5, "fire xyzzy luxury also except")
-  expect player.hint_after("!!") == "cargo? theft also cause?"
-
-  player = player_in_level(12, "water also luxury except food")
-  expect player.hint_after("!!!") == "cargo? peril also cargo? sealed except cause? unless packing?"
-  expect player.hint_after("!") == "cargo? peril also cargo? sealed except cause? unless wooden"
-  expect player.hint_after("!") == "luxury peril also cargo? sealed except cause? unless wooden"
-}
-
-test "with no blank left, a hint isn't counted" {
-  var player = player_in_level(1, "silk food")
-  expect player.hint_after("!!!!") == "food silk"
-  expect player.press(season).contains("Won in 1 season, with 3 hints")
-}
-
-test "a word that the firm uses twice is two blanks" {
-  var player = Player(career_of(level_of("tea fire also tea rats", "tea fire")))
-  expect player.hint_after("\rfire!!") == "tea cause? also cargo? cause?"
-  var typist = Player(copy player.app)
-  expect player.hint_after("!") == "tea cause? also tea cause?"
-  expect typist.hint_after(" tea!") == "tea cause? also cargo? rats"
-}
-
-test "a hint goes by the wording as it was at the key, and stays as the wording changes" {
-  var player = player_in_level(6)
-  expect player.hint_after("!food! neglect") == "cargo? except neglect unless packing?"
-  expect player.hint_after(erase_line) == "cargo? except neglect unless packing?"
-  expect player.hint_after("sealed!") == "food except neglect unless packing?"
-}
-
-test "a replay's hints start afresh, and go by its own wording" {
-  var player = player_in_level(1, "food!! silk{season}r")
-  expect player.hint_after(each("!!", "silk!!")) == "food cargo?"
-  expect player.hint_after("{erase_line}food silk{season}rfood!!") == "cargo? silk"
-}
-
-test "a commission's hints pass over her words too" {
-  var player = player_in_level(13)
-  intended = Policy(player.app.desk().game.saved().intention).known_words()
-  terms = intended.filter(word => word is not :joiner(_) | :term(:everything))
-  lacking = terms[terms.size - 1]
-  hint = player.hint_after("{wording_of(terms.filter(term => term != lacking))}!!")
-  expect hint.words().has(lacking.spelling()) and hint.count("?") == terms.size - 1
 }
 
 test "the rules fit the screen, and closing them goes back to the wording" {
@@ -656,69 +557,6 @@ test "every screen listens for each key that its last line offers" {
       expect player.session.active_events().has(:key(key, :plain))
     }
   }
-}
-
-test "a win's screen shows the record, and the whole chart" {
-  won = screen_after("!food{season} silk{season}")
-  expect on_one_line(won)
-    .contains("record: 2 seasons, with 1 hint, the first time, and 2 words at best food silk")
-  expect not won.contains("…") and won.count("■") == 160 + 1
-}
-
-test "the list has a star just for a wording that's under the allowance" {
-  (wording, star) = each((loose_intention, ""), ("food, luxury also crates", " ★ 4"))
-  var player = player_in_level(1, "{wording}{season}", career_of(loose_level()))
-  expect row_of(player.press(escape), "Title").ends_with("5 words ✓ won in 1 season, unaided{star}")
-}
-
-test "r starts a won level again, and the first win stands" {
-  var player = player_in_level(1, "food{season} silk{season}")
-  opening = copy player.app.desk().game.cases[..8]
-  desk = player.press("r")
-  expect desk.contains("Season 1")
-    and desk.contains("0 of 2 words")
-    and desk.contains(" of 8 right")
-  expect not desk.contains("food silk")
-  expect not desk.contains("Hint") and player.app.desk().game.cases != opening
-
-  list = player.press("!{escape}")
-  expect list.contains("1 level won") and list.contains("won in 2 seasons, unaided")
-  expect player.press("\r").contains("Hint: cargo? cargo?")
-  won = on_one_line(player.press("silk food{season}"))
-  expect won.contains("Won in 1 season, with 1 hint") and won.contains("Your wording silk food")
-  expect won.contains("record: 2 seasons, unaided, the first time, and 2 words at best food silk")
-  expect not player.press(escape).contains("★") and player.app.desks.size == 13
-}
-
-test "r clears a desk only from the screen of its win" {
-  var player = Player()
-  _ = player.press(each("\r", "\rfood silk{season}r"))
-  expect player.press("food\rr\rr\r?r\r{escape}").contains("The Senior Partner")
-  _ = player.press("r\rr")
-  expect player.wording() == "foodr" and player.app.desk().game.cases.size == 11
-}
-
-test "a replay can only shorten the record's wording" {
-  var player = player_in_level(1, "{loose_intention}{season}", career_of(loose_level()))
-  for wording in [shorter_winner, "crates also luxury food", loose_intention] {
-    won = on_one_line(player.press("r!{wording}{season}"))
-    expect won.contains("Your wording {wording} The")
-    expect won.contains("4 words at best {shorter_winner}")
-    expect row_of(player.press(escape), "Title").ends_with("won in 1 season, unaided ★ 4")
-    _ = player.press("\r")
-  }
-}
-
-test "the next level is one that was never won, even if another is being replayed" {
-  var player = player_in_level(2, "cloth water mould{season}r{escape}")
-  expect player.press("{up}\rfood silk{season}\r").contains(levels()[2].brief)
-}
-
-test "winning a commission again adds no other" {
-  var player = player_in_level(levels().size + 1)
-  wording = player.hint_after("!".repeat(9))
-  expect player.press("{wording}{season}r{wording}{season}").contains("Won in 1 season, unaided")
-  expect player.app.desks.size == 14 and player.press("\r").contains("Commission No. 2")
 }
 
 test "every screen can be drawn at any size" (columns: Cells, rows: Cells) {

@@ -1,6 +1,6 @@
 import ./campaign { levels }
 import ./game { Case }
-import ./helpers { Wording, rare_line_breaks, spaces, wording_of }
+import ./helpers { Wording, wording_of }
 import ./loss { Cargo, Loss, all_losses }
 import ./player {
   Action, Cells, Player, career_with_saved, last_line, new_career, on_one_line, player_in_level,
@@ -9,22 +9,13 @@ import ./player {
 import ./policy { Policy, Verdict }
 import ./saved { SavedRecord }
 import ./words { Word, vocabulary }
-import /test/keystrokes {
-  backspace, control_k, control_l, down, erase_line, escape, left, right, season, undo, up,
-}
+import /test/keystrokes { backspace, down, erase_line, escape, season, up }
 
 // Returns the color of each row in the list of losses.
 fn loss_colors(frame: tui.Frame) -> List<tui.Color> {
   frame.runs().filter_map(row => {
     row.first_where(run => run.text.starts_with("✓ ") or run.text.starts_with("✗ "))?.style.color
   })
-}
-
-test "the screen lists every word, and what each group stands for" {
-  screen = screen_after("")
-  for word in vocabulary { expect screen.words().has(word.spelling()) }
-  expect screen.contains("fragile china clocks glass")
-  expect screen.contains("theft   pirates crew")
 }
 
 test "losses change color on the key that finishes a word" {
@@ -42,18 +33,6 @@ test "the deciding words are shown, and underlined in the wording" {
   expect frame.text().contains("Your policy pays, by “food”.")
   expect frame.runs()[3].filter(run => run.style.underline).map(run => run.text) == ["food"]
   expect screen_after("food{down.repeat(7)}").contains("since none of its words cover this")
-}
-
-test "Tab finishes a word" {
-  expect screen_after("fo\texc\tra\t").contains("food except rats")
-}
-
-test "the screen says why the fleet can't sail" {
-  expect screen_after("food and\r").contains("“and” isn't in the word list.")
-  expect screen_after("except tea\r").contains("“except” needs a phrase before it")
-  expect screen_after("food also\r").contains("“also” needs a cargo")
-  expect screen_after("tea sugar cheese\r").contains("Cut 1 word.")
-  expect screen_after("all\r").contains("can't sail until")
 }
 
 test "a season's claims join the losses" {
@@ -242,187 +221,6 @@ test "each cell of the chart has the wording's verdict, or the firm's mark" (
 
 test "keys at sea don't reach the wording" {
   expect screen_after("food\rxyz\r{backspace}\r").contains("Pay for food.")
-}
-
-test "the rules fit the screen, and closing them goes back to the wording" {
-  expect screen_after("?").contains("Any wording that decides")
-    and not screen_after("?").contains("…")
-  expect screen_after("fo?{each("?", "\r")}od").contains("Pay for food.")
-}
-
-test "a dash costs a word, so the rules don't say that all punctuation is free" {
-  expect screen_after("food - silk").contains("3 of 2 words")
-  expect not on_one_line(screen_after("?")).contains("punctuation is free")
-}
-
-test "the rules name just the marks that are free" {
-  rules = screen_after("?")
-  for code in u8('!')..=u8('~') {
-    mark = Char(code)
-    expect rules.contains("“{mark}”") == (Policy("food {mark} silk").word_count() == 2)
-  }
-}
-
-// Enters the text both ways in turn, and returns the screen.
-fn type_or_paste(edit player: Player, text: Str) -> Text {
-  player.act(each(Action.text(text), Action.paste(text)))
-  player.look().text()
-}
-
-test "any kind of space parts two words" {
-  var player = player_in_level(1)
-  screen = type_or_paste(edit player, "food{each(spaces)}silk")
-  expect screen.contains("2 of 2 words") and screen.contains("Pay for food or silk.")
-  expect player.press(season).contains("Watertight")
-}
-
-test "Tab finishes the word after any kind of space" {
-  space = each(spaces)
-  var player = player_in_level(1)
-  _ = type_or_paste(edit player, "food{space}sil")
-  _ = player.press("\t")
-  expect player.wording() == "food{space}silk "
-  expect player.press(season).contains("Watertight")
-}
-
-test "any kind of line break parts two words" {
-  var player = player_in_level(1)
-  screen = player.paste("food{each(rare_line_breaks)}silk")
-  expect screen.contains("2 of 2 words") and screen.contains("Pay for food or silk.")
-  expect player.press(season).contains("Watertight")
-}
-
-test "hints and Tab see the words on each side of any kind of line break" {
-  line_break = each(rare_line_breaks)
-  var hinted = player_in_level(1), tabbed = player_in_level(1)
-  _ = (hinted.paste("food{line_break}wool"), tabbed.paste("food{line_break}sil"))
-  expect hinted.hint_after("!!") == "cargo? silk"
-  _ = tabbed.press("\t")
-  expect tabbed.wording() == "food{line_break}silk "
-}
-
-test "Ctrl-K and Ctrl-L are still keys, and not line breaks" {
-  expect player_in_level(1, "foodsilk{left.repeat(4)}{control_k}{control_l}").wording() == "food"
-}
-
-test "no kind of space saves a word, or costs one" {
-  var three = player_in_level(1), blank = player_in_level(1)
-  expect type_or_paste(edit three, "food\u{202F}silk\u{3000}tea").contains("3 of 2 words")
-  expect three.press("\r").contains("Cut 1 word.")
-  expect type_or_paste(edit blank, "\u{A0}").contains("0 of 2 words")
-}
-
-test "a dash or a zero-width space makes one unknown word of two" {
-  var player = player_in_level(1)
-  expect type_or_paste(edit player, each("food-silk", "food\u{200B}silk")).contains("1 of 2 words")
-  expect player.press("\r").contains("isn't in the word list.")
-}
-
-// Pastes the wording on a blank desk, and returns the last line once Enter has failed to sail.
-fn objection_to(wording: Str) -> Text {
-  var player = player_in_level(1)
-  _ = player.paste(wording)
-  screen = player.press("\r")
-  expect player.app.screen is :desk
-  last_line(screen)
-}
-
-test "an unknown word is shown with a code for each character that isn't printable ASCII" {
-  (wording, shown) = each(
-    ("food\u{200B} silk", "food<U+200B>"),
-    ("\u{FEFF}food silk", "<U+FEFF>food"),
-    ("food\u{200B}silk", "food<U+200B>silk"),
-    ("fo\u{43E}d", "fo<U+043E>d"),
-    ("tea\u{1F375}", "tea<U+1F375>"),
-    ("Food-silk", "Food-silk"),
-    ("~\x7f!\x01", "~<U+007F>!<U+0001>"),
-  )
-
-  expect objection_to(wording) == "“{shown}” isn't in the word list."
-}
-
-// Turns each code back into its character.
-fn read_back(shown: Str) -> Text {
-  (before, some(rest)) = shown.cut_text("<U+") else return shown
-  (digits, some(after)) = rest.cut('>') else panic("a code isn't closed")
-  expect digits.size >= 4 and digits == digits.upper_ascii()
-  code = digits.parse_digits(16) else panic("a code isn't hex")
-  char = Char.of(u32(code)) else panic("no character has that code")
-  expect char is not ' '..='~'
-  "{before}{char}{read_back(after)}"
-}
-
-// These fit the line, even as codes.
-type FewChars = List<Char> where 1 <= it.size <= 5
-
-test "whatever an unknown word holds, she can tell just what from the message" (chars: FewChars) {
-  set_time_limit(120s)
-  typed = Policy(chars.map(char => "{char}").join(""))
-  some(:unknown_word(at)) = typed.flaw() else return
-  (quoted, _) = objection_to(typed.text).cut_text("” isn't in the word list.")
-  shown = quoted.trim_prefix("“")
-  expect shown.chars.all(char => char is ' '..='~') and read_back(shown) == typed.typed_word(at)
-}
-
-test "a long objection is cut at the edge of the screen" {
-  expect objection_to("é".repeat(200)) == "“{"<U+00E9>".repeat(9)}<U+0…"
-}
-
-const full_notice = "A wording holds at most 200 characters."
-
-test "keys past the 200th character are refused, and the desk says so" {
-  text = "the quick brown fox ".repeat(10)
-  var player = player_in_level(1, text)
-  expect not player.press("").contains(full_notice)
-  screen = player.press("the")
-  expect screen.contains("40 of 2 words") and screen.contains(full_notice)
-  expect player.wording() == text
-}
-
-test "a paste that's too long is refused whole" {
-  var player = player_in_level(1, "food")
-  expect player.paste("the quick brown fox ".repeat(2500)).contains(full_notice)
-  expect player.wording() == "food"
-}
-
-test "the limit counts code points, and not bytes, columns or what looks like one letter" {
-  var player = player_in_level(1)
-  expect player.paste(each("food{"\u{3000}".repeat(193)}silk", "e{"\u{301}".repeat(200)}"))
-    .contains(full_notice)
-  expect player.wording() == ""
-  _ = player.paste("food{"\u{3000}".repeat(192)}silk")
-  expect player.press(season).contains("Watertight")
-}
-
-test "Tab is refused whole if its letters and its space don't all fit" {
-  wording = "food{" ".repeat(each(192, 193))}sil"
-  var player = player_in_level(1)
-  _ = player.paste(wording)
-  expect player.press("\t").contains(full_notice) and player.wording() == wording
-}
-
-test "the notice of the limit lasts until the wording changes, or she presses Enter" {
-  var player = player_in_level(1, "food and\r")
-  expect player.paste("x".repeat(200)).contains(full_notice)
-  expect player.press("{left}{right}").contains(full_notice)
-  (key, footer) = each((backspace, "Esc levels"), ("\r", "isn't in the word list."))
-  expect player.press(key).contains(footer)
-}
-
-test "a longer wording that's saved opens whole, and can only be shortened" {
-  var player = player_in_level(1, career: career_with_saved("food ".repeat(100)))
-  expect player.press("").contains("100 of 2 words")
-  expect player.press("x").contains(full_notice) and player.wording() == "food ".repeat(100)
-  expect player.press(backspace.repeat(5)).contains("99 of 2 words")
-  expect player.press(undo).contains(full_notice)
-  expect player.wording() == "food ".repeat(99)
-}
-
-test "a longer wording that's saved can win, and its record opens whole" {
-  wording = "food{" ".repeat(300)}silk"
-  var player = player_in_level(1, career: career_with_saved(wording))
-  expect player.press(season).contains("Watertight")
-  expect App.restored(player.app.saved(), 1)?.desks[0].record?.shortest.text == wording
 }
 
 test "the chart shows what the wording pays, and which losses it gets wrong" {

@@ -3,127 +3,76 @@ import random { Rng }
 import ./campaign { levels }
 import ./game { Game }
 import ./helpers { Intention, Wording, level_of, wording_of }
+import ./level { Level }
 import ./loss { Loss, all_losses }
 import ./player { Action, Player, career_of }
 import ./policy { Policy }
 import ./words { vocabulary }
 import /test/keystrokes { down, erase_line, escape, season }
 
+// Two games whose intentions differ, played side by side.
+type Pair { first: Player, second: Player }
+
+fn Pair.new(one: Level, other: Level, seed: Int = 1) -> Pair {
+  Pair { first: Player(career_of(one, seed)), second: Player(career_of(other, seed)) }
+}
+
+// Each intention is the other's first impression, so the two open with the same losses.
+fn opposites(one: Str, other: Str, allowance: Size = 9, seed: Int = 1) -> Pair {
+  Pair(level_of(one, other, allowance), level_of(other, one, allowance), seed)
+}
+
 // The wording "food" happens to bring the same claims from both of these.
-fn twins() -> (Player, Player) {
-  (
-    Player(career_of(level_of("food also silk unless crew", "food also silk crew"))),
-    Player(career_of(level_of("food also silk unless pirates", "food also silk pirates"))),
+fn twins() -> Pair {
+  Pair(
+    level_of("food also silk unless crew", "food also silk crew"),
+    level_of("food also silk unless pirates", "food also silk pirates"),
   )
 }
 
 // These differ in their length, their outline, and how much they pay.
-fn strangers() -> (Player, Player) {
-  (
-    Player(career_of(level_of("food", "all except neglect unless tins"))),
-    Player(career_of(level_of("all except neglect unless tins", "food"))),
-  )
-}
+fn strangers() -> Pair { opposites("food", "all except neglect unless tins") }
 
-fn Player.has_been_told_as_much(self, other: Player) -> Bool {
-  (game, other_game) = (@app.desks[0].game, other.app.desks[0].game)
-  game.cases == other_game.cases
-    and game.glimpses() == other_game.glimpses()
-    and game.hints == other_game.hints
-    and not game.is_won
-    and not other_game.is_won
-}
-
-test "two intentions look the same on every screen, until a hint tells them apart" {
-  var (first, second) = twins()
-  hints = "!!{erase_line}!food "  // The outline, then "silk", and then "food".
-  for keys in ["", "\r", "fo", "\t", down, "=", "?", "\r=", "\r", "\r", "\r", hints, "=", escape] {
-    _ = (first.press(keys), second.press(keys))
-    expect first.look().runs() == second.look().runs()
-  }
-
-  expect first.press("\r=").contains("8 of 11 right") and second.press("\r=").contains("8 of 11")
-  expect first.press("!").contains("unless crew") and second.press("!").contains("unless pirates")
-}
-
-test "whatever she does, only marks and hints tell two intentions apart" (
-  are_twins: Bool,
-  actions: List<Action>,
-) {
-  set_time_limit(120s)
-  var (first, second) = if are_twins { twins() } else { strangers() }
-  expect first.has_been_told_as_much(second)
-  for action in [Action.text(if are_twins { "\rfood " } else { "\r" })] + actions {
-    first.act(action)
-    second.act(action)
-    if not first.has_been_told_as_much(second) { return }
-    expect first.look().runs() == second.look().runs()
-  }
-}
-
-test "any two intentions look the same, until the fleet sails or she takes a hint" (
-  one: Intention,
-  other: Intention,
-  chosen: Wording,
-) {
-  set_time_limit(120s)
-  var first = Player(career_of(level_of(one.text(), other.text())))
-  var second = Player(career_of(level_of(other.text(), one.text())))
-  for keys in ["", "\r", wording_of(chosen), down, "=", "?", "\r=", escape, "\r", " rubbish\r"] {
-    _ = (first.press(keys), second.press(keys))
-    expect first.has_been_told_as_much(second)
-    expect first.look().runs() == second.look().runs()
-  }
-}
-
-// Two games that have told her the same, though their intentions differ.
-type Pair { first: Player, second: Player }
-
-// Returns the first pair of such games in which these keys happen to bring the same marks.
+// Returns the first pair in which these keys happen to bring the same marks.
 fn pair_by_luck(one: Str, other: Str, first_impression: Str, allowance: Size, keys: Str) -> Pair {
   for seed in 0..10_000 {
-    var first = Player(career_of(level_of(one, first_impression, allowance), seed))
-    var second = Player(career_of(level_of(other, first_impression, allowance), seed))
-    _ = (first.press(keys), second.press(keys))
-    if first.has_been_told_as_much(second) { return Pair { first, second } }
+    var pair = Pair(
+      level_of(one, first_impression, allowance),
+      level_of(other, first_impression, allowance),
+      seed,
+    )
+    _ = (pair.first.press(keys), pair.second.press(keys))
+    if pair.has_told_her_the_same() { return pair }
   }
 
   panic("no seed gives them the same marks")
+}
+
+fn Pair.has_told_her_the_same(self) -> Bool {
+  (one, other) = (@first.app.desks[0].game, @second.app.desks[0].game)
+  one.cases == other.cases
+    and one.glimpses() == other.glimpses()
+    and one.hints == other.hints
+    and not one.is_won
+    and not other.is_won
+}
+
+fn Pair.expect_the_same_screen(edit self) {
+  (one, other) = (@first.look(), @second.look())
+  expect @has_told_her_the_same()
+  expect one.runs() == other.runs() and one.cursor == other.cursor
 }
 
 // Presses the keys in both games, and expects the very same screen.
 fn Pair.press(edit self, keys: Str) {
   @first.session.send_keys(keys)
   @second.session.send_keys(keys)
-  (one, other) = (@first.look(), @second.look())
-  expect @first.has_been_told_as_much(@second)
-  expect one.runs() == other.runs() and one.cursor == other.cursor
+  @expect_the_same_screen()
 }
 
 // Goes from the desk to the chart, the rules and the list of levels, and back each time.
 fn Pair.look_around(edit self) {
   for keys in ["", down, "=", "=", "?", "\r", escape, "\r"] { @press(keys) }
-}
-
-test "a hint doesn't show whether the larder's let-out is sealed or wooden" {
-  set_time_limit(120s)
-  start = "food except neglect"
-  var pair = pair_by_luck("{start} unless sealed", "{start} unless wooden", start, 5, "\r")
-  pair.press("!")
-  expect pair.first.press("").contains("Hint: cargo? except cause? unless packing?")
-  pair.look_around()
-}
-
-test "a hint that passes over her words doesn't show which of them is where" {
-  set_time_limit(120s)
-  var pair = Pair {
-    first: Player(career_of(level_of("food silk except rats", "food silk"))),
-    second: Player(career_of(level_of("silk food except rats", "food silk"))),
-  }
-
-  pair.press("\rsilk food!!")
-  expect pair.first.hint_after("") == "cargo? cargo? except rats"
-  pair.look_around()
 }
 
 // Looks around, and then drafts half a word and each intention, in the list and on the chart.
@@ -177,16 +126,14 @@ fn Pair.would_get_the_same_hint(self) -> Bool {
 
 type Step = hint | season
 
+type Steps = List<Step> where it.size <= 5
+
 // Takes these steps against both intentions, and compares the screens after each. It leaves out any
 // hint that would tell them apart. Returns the game that's left.
 fn play_both(one: Policy, other: Policy, steps: [Step], seed: Int) -> Game {
   allowance = 9 + 3 * 4  // This leaves room for the clauses of `wrong_about`.
   var rng = random.new(seed)
-  var pair = Pair {
-    first: Player(career_of(level_of(one.text, other.text, allowance), seed)),
-    second: Player(career_of(level_of(other.text, one.text, allowance), seed)),
-  }
-
+  var pair = opposites(one.text, other.text, allowance, seed)
   pair.press("\r")
   pair.explore(one, other)
   for step in steps {
@@ -215,7 +162,65 @@ fn changed_from(intention: Policy, position: Int, edit rng: Rng) -> Policy {
   Policy(wording_of(changed))
 }
 
-type Steps = List<Step> where it.size <= 5
+test "two intentions look the same on every screen, until a hint tells them apart" {
+  var pair = twins()
+  hints = "!!{erase_line}!food "  // The outline, then "silk", and then "food".
+  for keys in ["", "\r", "fo", "\t", down, "=", "?", "\r=", "\r", "\r", "\r", hints, "=", escape] {
+    pair.press(keys)
+  }
+
+  pair.press("\r=")
+  expect pair.first.press("").contains("8 of 11 right")
+  expect pair.first.press("!").contains("unless crew")
+  expect pair.second.press("!").contains("unless pirates")
+}
+
+test "whatever she does, only marks and hints tell two intentions apart" (
+  are_twins: Bool,
+  actions: List<Action>,
+) {
+  set_time_limit(120s)
+  var pair = if are_twins { twins() } else { strangers() }
+  expect pair.has_told_her_the_same()
+  for action in [Action.text(if are_twins { "\rfood " } else { "\r" })] + actions {
+    pair.first.act(action)
+    pair.second.act(action)
+    if not pair.has_told_her_the_same() { return }
+    pair.expect_the_same_screen()
+  }
+}
+
+test "any two intentions look the same, until the fleet sails or she takes a hint" (
+  one: Intention,
+  other: Intention,
+  chosen: Wording,
+) {
+  set_time_limit(120s)
+  var pair = opposites(one.text(), other.text())
+  for keys in ["", "\r", wording_of(chosen), down, "=", "?", "\r=", escape, "\r", " rubbish\r"] {
+    pair.press(keys)
+  }
+}
+
+test "a hint doesn't show whether the larder's let-out is sealed or wooden" {
+  set_time_limit(120s)
+  start = "food except neglect"
+  var pair = pair_by_luck("{start} unless sealed", "{start} unless wooden", start, 5, "\r")
+  pair.press("!")
+  expect pair.first.press("").contains("Hint: cargo? except cause? unless packing?")
+  pair.look_around()
+}
+
+test "a hint that passes over her words doesn't show which of them is where" {
+  set_time_limit(120s)
+  var pair = Pair(
+    level_of("food silk except rats", "food silk"),
+    level_of("silk food except rats", "food silk"),
+  )
+  pair.press("\rsilk food!!")
+  expect pair.first.hint_after("") == "cargo? cargo? except rats"
+  pair.look_around()
+}
 
 test "any two intentions look the same after seasons that bring the same claims" (
   one: Intention,
@@ -267,11 +272,7 @@ test "no word of the vocabulary shows after a season or a hint" {
   one = Policy("all except rats also tea fire unless {each(vocabulary).spelling()}")
   if one.flaw() is not none { return }
   other = changed_from(one, one.word_count() - 1, edit rng)
-  var pair = Pair {
-    first: Player(career_of(level_of(one.text, "all"))),
-    second: Player(career_of(level_of(other.text, "all"))),
-  }
-
+  var pair = Pair(level_of(one.text, "all"), level_of(other.text, "all"))
   for keys in [each("\r", "\r!"), "all\r"] { pair.press(keys) }
   pair.watch()
   pair.press("\r")

@@ -2,8 +2,8 @@
 import file_details
 import extra/tui
 import server/scenarios {
-  HostProcess, becomes_true, main_host, power_loss, read_file_bytes, remove_file, set_disk_fault,
-  start_command, wait, write_file,
+  CommandResult, HostProcess, becomes_true, main_host, power_loss, read_file_bytes, remove_file,
+  run_command, set_disk_fault, start_command, wait, write_file,
 }
 import ./campaign
 import ./level { Level }
@@ -69,6 +69,19 @@ test "a new career is saved at once, under XDG_STATE_HOME or else under HOME" {
   in_scene(["HOME=/home/ann", variable], () => {
     _ = launch()
     expect read_file_bytes(path) is not none
+  })
+}
+
+test "--help and an unknown option don't make the save's folder" {
+  in_scene(() => {
+    help = run_command("--help")
+    expect help.exit_code == 0 and help.stdout.contains("--no-save")
+    expect run_command("--bogus") == CommandResult {
+      exit_code: 2,
+      stderr: "small-print: unknown option --bogus (see --help)\n",
+    }
+
+    meddle(() => { expect not io.exists("/state/small-print") })
   })
 }
 
@@ -178,6 +191,18 @@ test "a replay and its record are kept" {
     expect won.contains(
       "record: 2 seasons, unaided, the first time, and 2 words at best\n food silk"
     )
+  })
+}
+
+test "each desk keeps its chart open, but only for that run" {
+  in_scene(() => {
+    game = launch()
+    _ = press(game, "\r={escape}", "q quit")
+    expect press(game, "{down}\r", "CARGOES").contains("Draper")
+    _ = press(game, escape, "q quit")
+    _ = press(game, "{up}\r", "EVERY POSSIBLE LOSS")
+    expect quit(game) == 0
+    expect press(launch(), "\r", "CARGOES").contains("Grocer")
   })
 }
 

@@ -26,6 +26,15 @@ test "leaving a level keeps the work on its desk" {
   expect player.press("{up}\rer").contains("Pay for cloth lost to water.")
 }
 
+test "Esc skips the voyage, goes ashore and closes the rules" {
+  var player = player_in_level(1, "food\r")
+  expect player.press(escape).contains("The fleet is home, with 3 claims for your desk.")
+  desk = player.press(escape)
+  expect desk.contains("Season 2") and player.app.screen is :desk
+  expect player.press("?").contains("How to play")
+  expect player.press(escape) == desk and player.wording() == "food"
+}
+
 test "q is a letter at the desk, and quits from the list of levels" {
   var player = player_in_level(1, "q{escape}")
   expect not player.session.has_quit()

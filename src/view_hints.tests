@@ -29,6 +29,13 @@ test "under a blank wording, hints fill in from the left" {
   expect player.hint_after("!") == "food except neglect unless packing?"
 }
 
+test "“all” is part of the outline, and costs no hint" {
+  var player = player_in_level(3)
+  expect player.hint_after("!") == "all except cargo? cause?"
+  expect player.hint_after("!!!") == "all except fragile peril"
+  expect player.press("all except fragile peril{season}").contains("Won in 1 season, with 3 hints")
+}
+
 test "a group doesn't count as its members, nor they as the group" {
   var player = player_in_level(6, "tea sugar cheese except rats")
   expect player.hint_after("!!") == "food except cause? unless packing?"

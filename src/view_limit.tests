@@ -1,6 +1,6 @@
 // The limit of 200 characters on a wording.
 import ./app { App }
-import ./player { career_with_saved, player_in_level }
+import ./player { career_with_saved, last_line, player_in_level }
 import /test/keystrokes { backspace, left, right, season, undo }
 
 const full_notice = "A wording holds at most 200 characters."
@@ -17,6 +17,15 @@ test "keys past the 200th character are refused, and the desk says so" {
 test "a paste that's too long is refused whole" {
   var player = player_in_level(1, "food")
   expect player.paste("the quick brown fox ".repeat(2500)).contains(full_notice)
+  expect player.wording() == "food"
+}
+
+test "a refused paste is no step to undo" {
+  var player = player_in_level(1, "food")
+  line_of_keys = last_line(player.paste(" silk"))
+  expect last_line(player.paste("x".repeat(200))) == full_notice
+  expect player.wording() == "food silk"
+  expect last_line(player.press(undo)) == line_of_keys and line_of_keys.starts_with("Enter sail")
   expect player.wording() == "food"
 }
 

@@ -2,7 +2,7 @@
 import ./campaign { levels }
 import ./helpers { loose_intention, loose_level, shorter_winner }
 import ./player { Player, career_of, on_one_line, player_in_level, row_of, screen_after }
-import /test/keystrokes { escape, season, up }
+import /test/keystrokes { escape, season, undo, up }
 
 test "a win's screen shows the record, and the whole chart" {
   won = screen_after("!food{season} silk{season}")
@@ -34,6 +34,14 @@ test "r starts a won level again, and the first win stands" {
   expect won.contains("Won in 1 season, with 1 hint") and won.contains("Your wording silk food")
   expect won.contains("record: 2 seasons, unaided, the first time, and 2 words at best food silk")
   expect not player.press(escape).contains("★") and player.app.desks.size == 13
+}
+
+test "undo doesn't bring a win into its replay, and the list doesn't show the replay's season" {
+  var player = player_in_level(1, "food silk{season}r")
+  expect player.press(undo).contains("0 of 2 words") and player.wording() == ""
+  expect player.press("food{season}").contains("Season 2")
+  row = row_of(player.press(escape), "Grocer")
+  expect row.ends_with("✓ won in 1 season, unaided") and not row.contains("in season 2")
 }
 
 test "r clears a desk only from the screen of its win" {

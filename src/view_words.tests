@@ -3,7 +3,7 @@ import ./helpers { rare_line_breaks, spaces }
 import ./player { Action, Player, last_line, player_in_level, screen_after }
 import ./policy { Policy }
 import ./words { vocabulary }
-import /test/keystrokes { control_k, control_l, left, season }
+import /test/keystrokes { backspace, control_k, control_l, left, season }
 
 // Enters the text both ways in turn, and returns the screen.
 fn type_or_paste(edit player: Player, text: Str) -> Text {
@@ -42,12 +42,33 @@ test "Tab finishes a word" {
   expect screen_after("fo\texc\tra\t").contains("food except rats")
 }
 
+test "Tab takes the first word that fits, and keeps her capitals" {
+  (typed, wording) = each(
+    ("a", "also "),
+    ("c", "cloth "),
+    ("s", "sealed "),
+    ("w", "water "),
+    ("FO", "FOod "),
+    ("zz", "zz"),
+  )
+  expect player_in_level(1, "{typed}\t").wording() == wording
+}
+
 test "the screen says why the fleet can't sail" {
   expect screen_after("food and\r").contains("“and” isn't in the word list.")
   expect screen_after("except tea\r").contains("“except” needs a phrase before it")
   expect screen_after("food also\r").contains("“also” needs a cargo")
   expect screen_after("tea sugar cheese\r").contains("Cut 1 word.")
   expect screen_after("all\r").contains("can't sail until")
+}
+
+test "an unknown word is objected to before the length is" {
+  var player = player_in_level(1, "tea sugar cheese wool xyzzy")
+  screen = player.press("\r")
+  expect screen.contains("■■ 5 of 2 words")
+  expect last_line(screen) == "“xyzzy” isn't in the word list."
+  expect last_line(player.press("{backspace.repeat(6)}\r"))
+    == "The printer won't set it. Cut 2 words."
 }
 
 test "any kind of space parts two words" {

@@ -1,5 +1,5 @@
 // One level in play. Other modules learn its intention only from marks and hints, until it's won.
-part game_saving
+part game_hint_rules, game_hints, game_saving
 
 import random { Rng }
 import ./evidence { max_claims_per_season, past_losses_per_verdict }
@@ -16,9 +16,6 @@ pub data Case { loss: Loss, mark: Verdict }
 pub type Objection = flawed(Flaw) | too_long | unmended
 
 pub type Outcome = held_back(Objection) | claims(List<Case>) | won
-
-// One word of the intention, as far as the hints have shown it.
-pub type Glimpse = shown(Word) | blank(Kind)
 
 pub type Game {
   level: Level,
@@ -169,159 +166,10 @@ pub fn Game.sail(edit self, policy: Policy) -> Outcome {
 }
 
 // However the game has gone, the player is never at a dead end: the firm's own wording would win.
+// Nothing calls this. It's here just so that its claim is proved.
 pub fn can_still_be_won(take game: Game) -> Bool {
   claim result
 
   intention = copy game.level.intention()
   game.sail(intention) is :won
-}
-
-// Fills in the leftmost blank whose word isn't in her wording, or else the leftmost of all.
-pub fn Game.take_hint(edit self, wording: Policy) {
-  claim identical(self, Game { ..old self, hints: @hints, filled: @filled })
-  claim @hints - old @hints == Int(old @hints <= secrets_in(@level.intention().known_words()))
-  claim @is_one_hint_on_from(old self, wording)
-
-  if @hints > 0 {
-    (intended, got) = (@level.intention().known_words(), wording.known_words())
-    leftmost = find_blank(intended, @filled, _ => true) else return
-    chosen = find_blank(intended, @filled, word => not got.has(word)) else leftmost
-    prove every word in intended { got.has(word) == has_got(wording, word) }
-    proof shows_one_more(intended, @filled, chosen)
-    @filled.push(chosen)
-  }
-
-  @hints += 1
-}
-
-// On the line that she sees, a later hint changes just one blank, and isn't spent on a word that
-// she's got while any blank hides one that she hasn't.
-pub proof fn no_hint_is_wasted(earlier: Game, later: Game, wording: Policy) {
-  require later.has_level_of(earlier), later.is_one_hint_on_from(earlier, wording)
-  require 0 < earlier.hints < later.hints
-
-  spec before = earlier.glimpses()
-  spec after = later.glimpses()
-  spec intended = earlier.level.intention().known_words()
-  claim later.filled.last() is some(at)
-    and before[at] is :blank(_)
-    and after[at] == :shown(intended[at])
-    and (every other, glimpse in after { other == at or glimpse == before[other] })
-    and if has_got(wording, intended[at]) {
-      every other, glimpse in before { glimpse is :shown(_) or has_got(wording, intended[other]) }
-    }
-}
-
-// Returns nothing before the first hint.
-pub fn Game.glimpses(self) -> List<Glimpse> {
-  // Nothing is given away that she hasn't asked for.
-  claim if @hints == 0 {
-    result.is_empty()
-  } else {
-    result.count(glimpse => glimpse is :shown(word) and is_secret(word)) < @hints
-  }
-
-  // A hint never lies, and a blank shows its word just when a hint has filled it in.
-  claim if @hints > 0 {
-    intended = @level.intention().known_words()
-    result.size == intended.size
-      and every at, glimpse in result { is_hint_of(intended, at, @filled, glimpse) }
-  }
-
-  var glimpses = List<Glimpse>()
-  if @hints == 0 { return glimpses }
-  known = @level.intention().known_words()
-  for at, word in known {
-    invariant glimpses.size == at
-    invariant glimpses.count(glimpse => glimpse is :shown(shown) and is_secret(shown))
-      == secrets_shown(known[..at], @filled)
-
-    if blank_kind(word) is some(kind) and not @filled.has(at) {
-      glimpses.push(:blank(kind))
-    } else {
-      glimpses.push(:shown(word))
-    }
-  }
-
-  glimpses
-}
-
-// What the hints show, for claims. The outline is every word that isn't secret.
-spec fn is_secret(word: Word) -> Bool {
-  word is :term(:cargo(_) | :cause(_) | :packing(_) | :group(_))
-}
-
-spec fn secrets_in(intended: [Word]) -> Int { intended.count(word => is_secret(word)) }
-
-// Counts the secret words that are at filled positions.
-spec fn secrets_shown(intended: [Word], filled: [Size]) -> Int {
-  claim 0 <= result <= secrets_in(intended)
-  claim if filled.is_empty() { result == 0 }
-  claim (result == secrets_in(intended))
-    == every at, word in intended { not is_secret(word) or filled.has(at) }
-
-  last = intended.last() else return 0
-  end = intended.size - 1
-  secrets_shown(intended[..end], filled) + Int(is_secret(last) and filled.has(end))
-}
-
-proof fn shows_one_more(intended: [Word], filled: [Size], at: Size) {
-  require not filled.has(at)
-  claim secrets_shown(intended, filled + [at])
-    == secrets_shown(intended, filled) + Int(at < intended.size and is_secret(intended[at]))
-
-  if not intended.is_empty() { shows_one_more(intended[..intended.size - 1], filled, at) }
-}
-
-spec fn has_got(wording: Policy, word: Word) -> Bool {
-  any token in wording.tokens { token.word == word }
-}
-
-spec fn Game.has_blank_at(self, at: Int) -> Bool {
-  @level.intention().known_words().get(at) is some(word) and is_secret(word) and not @filled.has(at)
-}
-
-// There's a blank here whose word she hasn't got.
-spec fn Game.has_news_at(self, at: Int, wording: Policy) -> Bool {
-  @has_blank_at(at) and not has_got(wording, @level.intention().known_words()[at])
-}
-
-// The first hint shows only the outline. A later one fills in the leftmost blank whose word she
-// hasn't got, or the leftmost blank if she's got them all, and isn't counted if there's none.
-pub spec fn Game.is_one_hint_on_from(self, earlier: Game, wording: Policy) -> Bool {
-  size = earlier.level.intention().known_words().size
-  if earlier.hints == 0 { return @hints == 1 and @filled.is_empty() }
-  if every at in 0..size { not earlier.has_blank_at(at) } { return identical(self, earlier) }
-  chosen = @filled.last() else return false
-  @hints == earlier.hints + 1
-    and @filled == earlier.filled + [chosen]
-    and if any at in 0..size { earlier.has_news_at(at, wording) } {
-      earlier.has_news_at(chosen, wording)
-        and every at in 0..chosen { not earlier.has_news_at(at, wording) }
-    } else {
-      earlier.has_blank_at(chosen) and every at in 0..chosen { not earlier.has_blank_at(at) }
-    }
-}
-
-spec fn is_hint_of(intended: [Word], at: Int, filled: [Size], glimpse: Glimpse) -> Bool {
-  word = intended.get(at) else return false
-  if is_secret(word) and not filled.has(at) {
-    word is :term(term) and glimpse == :blank(term.kind())
-  } else {
-    glimpse == :shown(word)
-  }
-}
-
-// Returns the position of the leftmost blank that isn't filled in, and that hides a wanted word.
-fn find_blank(intended: [Word], filled: [Size], is_wanted: fn(Word) -> Bool) -> Size? {
-  for at, word in intended {
-    if blank_kind(word) is not none and not filled.has(at) and is_wanted(word) { return at }
-  }
-
-  none
-}
-
-// Returns none for a word that's part of the outline, which is a joiner or `all`.
-fn blank_kind(word: Word) -> Kind? {
-  if word is :term(term) and term is not :everything { term.kind() } else { none }
 }

@@ -99,14 +99,8 @@ fn save_on_stopping(edit app: App, folder: SaveFolder?) -> Bool {
 
   open = folder else return true
   if app.save_state is :saved { return true }
-  open.save(edit app) catch e {
-    reason: LogLine = if e.reason is :changed {
-      "the save was changed by something else"
-    } else {
-      "{e}"
-    }
-
-    Log.line("small-print: Not saved, so your latest play is lost: {reason}")
+  open.save(edit app) catch trouble {
+    Log.line("small-print: Not saved, so your latest play is lost: {trouble}")
     return false
   }
 

@@ -14,8 +14,15 @@ const lock_wait = 500ms
 // go through the open folder, since by then its path may lead to another copy's career.
 pub type SaveFolder { path: Path, folder: io.Folder, lock: io.Lock }
 
-// Why the game can't start. Each Text is a path.
-pub type Trouble = no_home | nowhere(io.Error) | in_use(Text) | unreadable(io.Error) | damaged(Text)
+// All that can go wrong with a save. `open` fails with the first five, which keep the game from
+// starting, and `save` with the last. Each Text is a path.
+pub type Trouble =
+  | no_home
+  | nowhere(io.Error)
+  | in_use(Text)
+  | unreadable(io.Error)
+  | damaged(Text)
+  | not_saved(io.Error)
 
 Trouble is Shown {
   fn text(self) -> LogLine {
@@ -25,6 +32,8 @@ Trouble is Shown {
       :in_use(path) => "another running copy has the career in {path} open"
       :unreadable(error) => "the save is unreadable: {error}"
       :damaged(path) => "the save at {path} is damaged"
+      :not_saved(io.Error { reason: :changed, .. }) => "the save was changed by something else"
+      :not_saved(error) => "{error}"
     }
   }
 }
@@ -58,7 +67,7 @@ pub fn open(take fresh: App, seed: Int) -> (SaveFolder, App) fails Trouble {
 
   // Only a save shows that there's somewhere to save. A full disk doesn't keep her from a career
   // that's on it already.
-  save_folder.save(edit app) catch e {
+  save_folder.save(edit app) catch :not_saved(e) {
     if is_new or e.reason is not :full { fail Trouble.nowhere(e) }
   }
 
@@ -99,8 +108,9 @@ fn read_career(folder: io.Folder, seed: Int) -> App? fails Trouble {
   app
 }
 
-// Fails with :changed if something else has changed the save. A signal doesn't cut this short.
-pub fn SaveFolder.save(self, edit app: App) {
+// Leaves the save alone, and fails, if something else has changed it. A signal doesn't cut this
+// short.
+pub fn SaveFolder.save(self, edit app: App) fails Trouble {
   claim app.has_progress_of(old app)
   claim app.save_state == if succeeds { SaveState.saved } else { SaveState.failed }
   claim if succeeds { io.Folder.save returned _ }
@@ -117,7 +127,7 @@ pub fn SaveFolder.save(self, edit app: App) {
   contents = saved.encode(app.saved())
   as_cleanup(() => @write(contents)) catch e {
     app.note_save(has_succeeded: false)
-    fail e
+    fail Trouble.not_saved(e)
   }
 
   app.note_save(has_succeeded: true)

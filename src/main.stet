@@ -11,7 +11,6 @@ import ./campaign
 import ./game { Game }
 import ./hidden { Hidden }
 import ./level { Level }
-import ./own_saves { OwnSaves, Versions }
 import ./save_folder { SaveFolder }
 import ./view
 
@@ -116,13 +115,11 @@ fn play(take app: App, folder: SaveFolder?) -> u8 {
 pub fn main() -> u8 {
   options = cli.read<Options>("small-print") catch e { return cli.report(e) }
   fresh = App(campaign.levels(), Random.below(Int.max_value()))
-  with OwnSaves = Versions() {
-    if options.no_save { return play(fresh, none) }
+  if options.no_save { return play(fresh, none) }
 
-    (folder, app) = save_folder.open(fresh, Random.below(Int.max_value())) catch trouble {
-      return io.report(1, "small-print: {trouble}. To play without saving, use --no-save.")
-    }
-
-    play(app, take folder)
+  (folder, app) = save_folder.open(fresh, Random.below(Int.max_value())) catch trouble {
+    return io.report(1, "small-print: {trouble}. To play without saving, use --no-save.")
   }
+
+  play(app, take folder)
 }

@@ -104,7 +104,7 @@ fn read_career(folder: io.Folder, seed: Int) -> App? fails Trouble {
 
   career = saved.decode(contents) else fail Trouble.damaged(folder.name_of(file_name))
   app = App.restored(career, seed) else fail Trouble.damaged(folder.name_of(file_name))
-  OwnSaves.keep_only(contents)
+  OwnSaves.note_on_disk(contents)
   app
 }
 
@@ -135,10 +135,12 @@ pub fn SaveFolder.save(self, edit app: App) fails Trouble {
 
 fn SaveFolder.write(self, contents: [u8]) {
   @check_in_place()
-  @check_unchanged()
-  OwnSaves.add(contents)  // This comes first, since a save can fail after it has replaced the file.
+  found = @read_own_save()
+
+  // This comes first, since a save can fail after it has replaced the file.
+  OwnSaves.note_attempt(found, contents)
   @folder.save(file_name, contents)
-  OwnSaves.keep_only(contents)
+  OwnSaves.note_on_disk(contents)
 }
 
 // Fails if the folder has been moved, since the next run wouldn't find the save there.
@@ -148,14 +150,14 @@ fn SaveFolder.check_in_place(self) {
   if not is_in_place { fail io.error(@path, :changed) }
 }
 
-// Fails unless the save is missing, or is what this copy last read or wrote.
-fn SaveFolder.check_unchanged(self) {
+// Returns none if the save is missing, and fails if it isn't what this copy last read or wrote.
+fn SaveFolder.read_own_save(self) -> List<u8>? {
   changed = @folder.error(file_name, :changed)
   found = @folder.read(file_name) catch e {
-    if e.reason is :missing { return }
+    if e.reason is :missing { return none }
     fail if e.reason is :link | :is_folder | :not_file { changed } else { e }
   }
 
   if not OwnSaves.has(found) { fail changed }
-  OwnSaves.keep_only(found)
+  found
 }

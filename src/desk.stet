@@ -10,6 +10,9 @@ import ./words { vocabulary }
 // Each key rereads the whole wording, so with no limit a long paste would take minutes.
 pub const max_wording_chars = 200
 
+// What the desk shows in place of its line of keys.
+pub type Notice = held_back(Objection) | refused_edit
+
 pub type Desk {
   pub readonly game: Game,
   pub readonly editor: Editor,
@@ -17,17 +20,15 @@ pub type Desk {
   // A position in `sorted_cases`.
   pub readonly selected: Size = 0,
   pub readonly shows_chart: Bool = false,
-  // Why the fleet was last held back, until the wording changes.
-  pub readonly objection: Objection? = none,
-  // Whether an edit has been refused as too long, since the wording changed or she tried to sail.
-  pub readonly has_refused_edit: Bool = false,
+  // The latest notice, until the wording changes or the fleet sails.
+  pub readonly notice: Notice? = none,
   // None until the level is first won.
   pub readonly record: Record? = none,
 }
   // The policy that's judged and that sails is the text in the editor, and nothing else.
   claim @policy.text == @editor.before_cursor + @editor.after_cursor
   // An objection that's on show is still true of the wording.
-  claim @objection is none or @objection == @game.objection(@policy)
+  claim if @notice is some(:held_back(objection)) { @game.objection(@policy) == objection }
   // The wording that's shown after a win is one that wins.
   claim if @game.is_won { @game.is_won_by(@policy) }
   // A record's wording really wins its level.
@@ -73,31 +74,29 @@ pub fn Desk.toggle_chart(edit self) { @shows_chart = not @shows_chart }
 
 // Returns false if the event isn't one that edits a line, or if the level is won.
 pub fn Desk.edit_wording(edit self, event: tui.Event) -> Bool {
-  @revise((edit editor) => editor.handle_event(event))
+  if @game.is_won { return false }
+  var draft = copy @editor
+  is_handled = draft.handle_event(event)
+  @revise(draft)
+  is_handled
 }
 
-// Makes a change in the editor, and reads the policy again. A wording that has won stays as it is,
-// and so does one that the change would lengthen past the limit.
-fn Desk.revise(edit self, change: fn(edit Editor) -> Bool) -> Bool {
-  if @game.is_won { return false }
+// Takes an edited copy of the editor and reads the policy again, unless the edit lengthened the
+// wording past the limit. It's a copy so that a refusal leaves the cursor and the undo steps alone.
+fn Desk.revise(edit self, take draft: Editor) {
+  proved require not @game.is_won
 
-  // It's tried on a copy, so that a refusal leaves the cursor and the undo steps alone too.
-  var draft = copy @editor
-  is_handled = change(edit draft)
   text = draft.text()
   if text.char_count() > max(max_wording_chars, @policy.text.char_count()) {
-    @has_refused_edit = true
-    return is_handled
+    @notice = :refused_edit
+    return
   }
 
   @editor = draft
   if text != @policy.text {
     @policy = Policy(text)
-    @objection = none
-    @has_refused_edit = false
+    @notice = none
   }
-
-  is_handled
 }
 
 // Returns the position of the word that ends at the cursor.
@@ -115,17 +114,13 @@ pub fn Desk.completion(self) -> Text? {
 }
 
 pub fn Desk.complete_word(edit self) {
+  if @game.is_won { return }
   rest = @completion() else return
-  _ = @revise((edit editor) => {
-    cursor = editor.before_cursor.size
-    _ = editor.replace(
-      cursor,
-      cursor,
-      if editor.after_cursor.is_empty() { "{rest} " } else { rest },
-    )
-    editor.end_undo_step()
-    true
-  })
+  var draft = copy @editor
+  cursor = draft.before_cursor.size
+  _ = draft.replace(cursor, cursor, if draft.after_cursor.is_empty() { "{rest} " } else { rest })
+  draft.end_undo_step()
+  @revise(draft)
 }
 
 pub fn Desk.take_hint(edit self) {
@@ -155,8 +150,7 @@ pub fn Desk.sail(edit self) -> Outcome {
 
   outcome = @game.sail(@policy)
   if outcome is :won { @record = record_after_win(@record, @game, @policy) }
-  @objection = if outcome is :held_back(objection) { objection } else { none }
-  @has_refused_edit = false
+  @notice = if outcome is :held_back(objection) { Notice.held_back(objection) } else { none }
   if @sorted_cases().find_where(case => not case.is_settled_by(@policy)) is some(at) {
     @selected = at
   }

@@ -33,8 +33,8 @@ test "a word can be completed at the end, or in the middle" {
 test "an objection lasts until the wording changes" {
   var desk = desk_with("all")
   expect desk.sail() == :held_back(:unmended)
-  expect desk.edit_wording(:key(:left, :plain)) and desk.objection == :unmended
-  expect desk.edit_wording(:key(:delete, :plain)) and desk.objection is none
+  expect desk.edit_wording(:key(:left, :plain)) and desk.notice == :held_back(:unmended)
+  expect desk.edit_wording(:key(:delete, :plain)) and desk.notice is none
 }
 
 test "after a season, one of its claims is selected" {

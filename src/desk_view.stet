@@ -3,7 +3,7 @@ import extra/term_ui as ui
 import extra/tui { Run, Style, StyledRange }
 import ./app { App }
 import ./chart
-import ./desk { Desk, max_wording_chars }
+import ./desk { Desk, Notice, max_wording_chars }
 import ./game { Case, Game, Objection }
 import ./glossary
 import ./ink { aside, bad, faint, good, plain, run, strong }
@@ -183,13 +183,7 @@ fn ruling_line(case: Case, policy: Policy) {
 }
 
 fn footer(desk: Desk) {
-  if desk.has_refused_edit {
-    return ui.label("A wording holds at most {max_wording_chars} characters.", style: bad)
-  }
-
-  if desk.objection is some(objection) {
-    return ui.label(objection_text(objection, desk), style: bad)
-  }
+  if desk.notice is some(notice) { return ui.label(notice_text(notice, desk), style: bad) }
 
   for_losses: List<(Str, Str)> = if desk.shows_chart {
     [("=", "list")]
@@ -202,6 +196,13 @@ fn footer(desk: Desk) {
       + for_losses
       + [("!", "hint"), ("?", "rules"), ("Esc", "levels")]
   )
+}
+
+fn notice_text(notice: Notice, desk: Desk) -> Text {
+  match notice {
+    :held_back(objection) => objection_text(objection, desk)
+    :refused_edit => "A wording holds at most {max_wording_chars} characters."
+  }
 }
 
 fn objection_text(objection: Objection, desk: Desk) -> Text {

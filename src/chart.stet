@@ -2,7 +2,7 @@
 import extra/term_ui as ui
 import extra/tui { Frame, Style }
 import ./game { Case }
-import ./ink { bad, faint, good, kind_color, plain, run, term_run }
+import ./ink { Grade, faint, kind_color, plain, run, term_run }
 import ./loss { Cargo, Cause, Loss, Packing, all_losses }
 import ./policy { Policy, Verdict }
 
@@ -29,16 +29,17 @@ pub fn show(policy: Policy, cases: [Case]) {
     }
 
     for case in cases {
-      style = Style { ..(if case.is_settled_by(policy) { good } else { bad }), reverse: true }
-      draw_cell(edit frame, case.loss, mark_letter(case, policy), style)
+      grade = Grade.of(case, policy)
+      style = Style { ..grade.style, reverse: true }
+      draw_cell(edit frame, case.loss, mark_letter(case.mark, grade), style)
     }
   })
 }
 
 // A capital marks a case that the policy gets wrong, for a terminal with no colors.
-fn mark_letter(case: Case, policy: Policy) -> Text {
-  letter = case.mark.name[..1]
-  if case.is_settled_by(policy) { letter } else { letter.upper_ascii() }
+fn mark_letter(mark: Verdict, grade: Grade) -> Text {
+  letter = mark.name[..1]
+  if grade is :right { letter } else { letter.upper_ascii() }
 }
 
 fn column(cause: Cause, packing: Packing) -> Int {

@@ -6,7 +6,7 @@ import ./chart
 import ./desk { Desk, Notice, max_wording_chars }
 import ./game { Case, Game, Objection }
 import ./glossary
-import ./ink { aside, bad, faint, good, plain, run, strong }
+import ./ink { Grade, aside, bad, faint, good, plain, run, strong }
 import ./policy { Policy }
 import ./prose
 
@@ -155,30 +155,28 @@ fn columns_text(cargo: Str, cause: Str, packing: Str, mark: Str) -> Text {
 
 fn case_row(case: Case, policy: Policy) {
   loss = case.loss
-  (tick, style) = if case.is_settled_by(policy) { ("✓", good) } else { ("✗", bad) }
+  grade = Grade.of(case, policy)
   facts = columns_text(loss.cargo.name, loss.cause.name, loss.packing.name, case.mark.name)
-  ui.row(style: style, () => {
-    ui.label("{tick} {facts}", width: :fixed(2 + facts.size))
+  ui.row(style: grade.style, () => {
+    ui.label("{grade.tick} {facts}", width: :fixed(2 + facts.size))
     ui.with_size(height: :fixed(1), (room, _) => ui.label(prose.short_ruling(policy, loss, room)))
   })
 }
 
-// Has a mark for every case, including those that are scrolled out of sight.
+// Has a tick or a cross for every case, including those that are scrolled out of sight.
 fn tally(desk: Desk, cases: [Case]) -> List<Run> {
   if desk.game.objection(desk.policy) is none {
     return [run("All {cases.size} right. Press Enter to sail.", Style { ..good, bold: true })]
   }
 
-  right = cases.count(case => case.is_settled_by(desk.policy))
-  marks =
-    cases.map(case => if case.is_settled_by(desk.policy) { run("✓", good) } else { run("✗", bad) })
-  [run("{right} of {cases.size} right ")] + marks
+  grades = cases.map(case => Grade.of(case, desk.policy))
+  right = grades.count(grade => grade is :right)
+  [run("{right} of {cases.size} right ")] + grades.map(grade => run(grade.tick, grade.style))
 }
 
 fn ruling_line(case: Case, policy: Policy) {
-  style = if case.is_settled_by(policy) { good } else { bad }
   ui.with_size(height: :fixed(1), (room, _) => {
-    ui.label(prose.ruling(policy, case.loss, room), style: style)
+    ui.label(prose.ruling(policy, case.loss, room), style: Grade.of(case, policy).style)
   })
 }
 

@@ -1,6 +1,8 @@
 // The colors and the small pieces that the screens share.
 import extra/term_ui as ui
 import extra/tui { Run, Style }
+import ./game { Case }
+import ./policy { Policy }
 import ./words { Kind, Term, Word }
 
 pub const plain = Style {}
@@ -9,6 +11,16 @@ pub const strong = Style { bold: true }
 pub const aside = Style { italic: true }
 pub const good = Style { color: :green }
 pub const bad = Style { color: :red, bold: true }
+
+// How a case is shown, by whether the policy gets it right.
+pub table Grade | tick: Str | style: Style {
+  right         | "✓"       | good
+  wrong         | "✗"       | bad
+}
+
+pub fn Grade.of(case: Case, policy: Policy) -> Grade {
+  if case.is_settled_by(policy) { :right } else { :wrong }
+}
 
 pub table kind_color(kind: Kind) -> tui.Color {
   :cargo    => :yellow

@@ -3,7 +3,7 @@ import extra/term_ui as ui
 import extra/tui { Style }
 import ./desk { Desk }
 import ./game { Case }
-import ./ink { aside, bad, good, plain }
+import ./ink { Grade, aside }
 import ./policy { Policy }
 import ./prose
 import ./seascape
@@ -28,14 +28,15 @@ pub fn show(voyage: Voyage, desk: Desk) {
 }
 
 fn log_entry(case: Case, policy: Policy) {
-  (tick, style) = if case.is_settled_by(policy) { ("✓", good) } else { ("✗", bad) }
+  grade = Grade.of(case, policy)
   ui.column(() => {
     ui.label(prose.story(case.loss), style: aside)
     ui.with_size(height: :fixed(1), (columns, _) => {
       ui.label("  {prose.ruling(policy, case.loss, max(columns - 2, 0))}")
     })
 
-    ui.label("  {tick} {prose.remark(policy.decide(case.loss), case.mark)}", style: style)
+    remark = prose.remark(policy.decide(case.loss), case.mark)
+    ui.label("  {grade.tick} {remark}", style: grade.style)
   })
 }
 

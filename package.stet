@@ -15,4 +15,4 @@ limits src/main.stet
 limits test
   may run $PROGRAM *
   may edit .
-  only test/run, test/career may use files
+  only test/driver, test/career may use files

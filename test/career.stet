@@ -1,73 +1,10 @@
 // Plays the built program, PROGRAM, through several runs, with real terminals, signals and locks.
 //
 // Keep this to what a simulated machine can't show. The rest is in src/save_folder.tests.
-import exec
 import io
-import net
-import settings
-import system
 import tasks
-import extra/tui
+import ./driver { full_path, start }
 import ./keystrokes { control_c, down }
-
-// `screen` is a terminal emulator, on which the program's output is played.
-type Run { child: exec.Child, screen: tui.Pane }
-
-fn full_path(name: Str) -> Setting { system.any_setting("{io.real_path(".")}/{name}") }
-
-fn start(state_home: Setting, folder: Path = ".") -> Run {
-  program = settings.program("PROGRAM") else panic("PROGRAM isn't set")
-  options = exec.Start {
-    input: :terminal,
-    output: :terminal,
-    error: :terminal,
-    rows: 24,
-    columns: 80,
-    folder,
-    settings: [
-      exec.EnvVar { name: "XDG_STATE_HOME", value: state_home },
-      exec.EnvVar { name: "HOME", value: full_path("home") },
-    ],
-    input_permit: exec.any_input(),
-  }
-
-  :started(child) = exec.start(program, options) else panic("it didn't start")
-  Run { child, screen: tui.Pane.new(80, 24, 0) }
-}
-
-fn Run.text(self) -> Text { @screen.frame(0).text() }
-
-// Types the keys, and waits for a whole frame that shows `text`. A frame can arrive in pieces, and
-// until its last, the lower rows are still those of the frame before.
-fn Run.press(edit self, keys: Str, text: Str) {
-  terminal = Exec.stream(@child, :input) else panic("it has no terminal")
-  terminal.add(keys.bytes)
-  while @screen.is_updating() or not @text().contains(text) {
-    output = tasks.limit_waits(10s, () => terminal.next()) catch _ { none }
-    _ = @screen.push(output else panic("it didn't show {text}, but {@text()}"))
-  }
-}
-
-fn Run.send_and_wait_for_end(take self, keys: Str) {
-  terminal = Exec.stream(@child, :input) else panic("it has no terminal")
-
-  // Its output is read meanwhile, since it would stop once the terminal's buffer was full.
-  _ = tasks.all(
-    () => terminal.add(keys.bytes),
-    () => {
-      while terminal.next() is not none {}
-    },
-  )
-  _ = exec.wait_for_end(take @child)
-}
-
-fn Run.kill(take self) { _ = exec.stop(take @child, :kill, 5s) }
-
-fn Run.close_terminal(take self) {
-  terminal = Exec.stream(@child, :input) else panic("it has no terminal")
-  Net.close(terminal)
-  _ = exec.wait_for_end(take @child)
-}
 
 fn keeps_a_desk() {
   state = full_path("state")
@@ -115,7 +52,7 @@ fn gets_through_50_kb_of_keys() {
   run.press("", "0 levels won")
   run.press("\r", "Season 1")
   started = Clock.monotonic()
-  run.send_and_wait_for_end("the quick brown fox ".repeat(2500) + control_c)
+  _ = run.send_and_wait_for_end("the quick brown fox ".repeat(2500) + control_c, 20s)
   took = Clock.monotonic() - started
   if took > 20s { panic("50 KB of keys took {took}") }
   Console.print("50 KB of keys took {took}")

@@ -1,48 +1,14 @@
 // Types into the built program, PROGRAM, on a terminal of its own, and checks what it draws.
 //
-// Keep this to starting, a key or two and quitting. Test whole screens with a ui.Session.
-import exec
-import io
-import net
-import settings
-import system
-import tasks
-import extra/tui
+// Keep this to starting, a key or two and quitting. Test whole screens with src/player.tests.
+import ./driver { full_path, start }
 import ./keystrokes { escape }
 
-// Plays the program's output on `screen`, which is a terminal emulator, until that shows `text`.
-fn wait_for(terminal: net.Conn, edit screen: tui.Pane, text: Str) {
-  while not screen.frame(0).text().contains(text) {
-    output = tasks.limit_waits(10s, () => terminal.next()) catch _ { none }
-    _ = screen.push(output else panic("it didn't show {text}, but {screen.frame(0).text()}"))
-  }
-}
-
 fn main() {
-  program = settings.program("PROGRAM") else panic("PROGRAM isn't set")
-  state_home = system.any_setting("{io.real_path(".")}/state")
-  options = exec.Start {
-    input: :terminal,
-    output: :terminal,
-    rows: 24,
-    columns: 80,
-    settings: [exec.EnvVar { name: "XDG_STATE_HOME", value: state_home }],
-    input_permit: exec.any_input(),
-  }
-
-  :started(child) = exec.start(program, options) else panic("it didn't start")
-  terminal = Exec.stream(child, :input) else panic("it has no terminal")
-  var screen = tui.Pane.new(80, 24, 0)
-  wait_for(terminal, edit screen, "The Senior Partner")
-  terminal.add("\rfood silk\r".bytes)
-  wait_for(terminal, edit screen, "The fleet is home")
-  terminal.add("\r".bytes)
-  wait_for(terminal, edit screen, "The firm's own wording")
-  terminal.add(escape.bytes)
-  wait_for(terminal, edit screen, "won in 1 season")
-  terminal.add("q".bytes)
-
-  // Read to the end, since it can't end while the terminal's buffer is full.
-  while tasks.limit_waits(10s, () => terminal.next()) is not none {}
-  if not exec.wait_for_end(child) is :exited(0) { panic("it didn't end cleanly") }
+  var run = start(full_path("state"))
+  run.press("", "The Senior Partner")
+  run.press("\rfood silk\r", "The fleet is home")
+  run.press("\r", "The firm's own wording")
+  run.press(escape, "won in 1 season")
+  if not run.send_and_wait_for_end("q", 10s) { panic("it didn't end cleanly") }
 }

@@ -4,12 +4,12 @@ import extra/tui
 import ./app { App }
 import ./campaign { levels }
 import ./game { Case }
+import ./keystrokes { down, season }
 import ./level { Level }
 import ./view
 import ./voyage { Voyage }
 import ./voyage_view
 import ./words { Word }
-import /test/keystrokes { down, season }
 
 pub data Player { app: App, session: ui.Session }
 

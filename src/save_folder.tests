@@ -6,10 +6,10 @@ import server/scenarios {
   run_command, set_disk_fault, start_command, wait, write_file,
 }
 import ./campaign
+import ./keystrokes { control_c, down, erase_line, escape, season, up }
 import ./level { Level }
 import ./main
 import ./policy { Policy }
-import /test/keystrokes { control_c, down, erase_line, escape, season, up }
 
 with scenarios
 

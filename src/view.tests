@@ -1,7 +1,7 @@
 // Going from one screen to another. Each other subject has a file of its own, view_SUBJECT.tests.
 import ./campaign { levels }
+import ./keystrokes { down, escape, season, up }
 import ./player { Action, Player, last_line, on_one_line, player_in_level, screen_after }
-import /test/keystrokes { down, escape, season, up }
 
 test "the firm's wording is shown after a win, and Enter goes on to the next level" {
   var player = Player()

@@ -1,10 +1,10 @@
 // How the list and the chart show what a wording decides, and by which words.
 import extra/tui
 import ./helpers { Wording, wording_of }
+import ./keystrokes { down, erase_line, season }
 import ./loss { Loss, all_losses }
 import ./player { new_career, on_one_line, player_in_level, screen_after }
 import ./policy { Policy }
-import /test/keystrokes { down, erase_line, season }
 
 // Returns the color of each row in the list of losses.
 fn loss_colors(frame: tui.Frame) -> List<tui.Color> {

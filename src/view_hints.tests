@@ -1,9 +1,9 @@
 // Hints as she takes them at the desk.
 import ./campaign { levels }
 import ./helpers { level_of, wording_of }
+import ./keystrokes { erase_line, season }
 import ./player { Player, career_of, player_in_level, screen_after }
 import ./policy { Policy }
-import /test/keystrokes { erase_line, season }
 
 test "hints appear above the wording, and are counted in the result" {
   expect screen_after("!").contains("Hint: cargo? cargo?")

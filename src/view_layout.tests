@@ -1,6 +1,7 @@
 // Everything fits at 80 by 24, and any size can be drawn.
 import ./app { App }
 import ./campaign { levels }
+import ./keystrokes { backspace, down, escape, season }
 import ./loss { Cargo }
 import ./player {
   Cells, Player, career_with_saved, new_career, on_one_line, player_in_level, row_of, screen_after,
@@ -9,7 +10,6 @@ import ./policy { Policy }
 import ./prose
 import ./saved { SavedRecord }
 import ./words { Word, vocabulary }
-import /test/keystrokes { backspace, down, escape, season }
 
 test "nothing on the desk is cut off at 80 by 24, in any level" {
   var player = Player()

@@ -1,7 +1,7 @@
 // The limit of 200 characters on a wording.
 import ./app { App }
+import ./keystrokes { backspace, left, right, season, undo }
 import ./player { career_with_saved, last_line, player_in_level }
-import /test/keystrokes { backspace, left, right, season, undo }
 
 const full_notice = "A wording holds at most 200 characters."
 

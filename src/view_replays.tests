@@ -1,8 +1,8 @@
 // A level's record, and playing it again.
 import ./campaign { levels }
 import ./helpers { loose_intention, loose_level, shorter_winner }
+import ./keystrokes { escape, season, undo, up }
 import ./player { Player, career_of, on_one_line, player_in_level, row_of, screen_after }
-import /test/keystrokes { escape, season, undo, up }
 
 test "a win's screen shows the record, and the whole chart" {
   won = screen_after("!food{season} silk{season}")

@@ -3,12 +3,12 @@ import random { Rng }
 import ./campaign { levels }
 import ./game { Game }
 import ./helpers { Intention, Wording, level_of, wording_of }
+import ./keystrokes { down, erase_line, escape, season }
 import ./level { Level }
 import ./loss { Loss, all_losses }
 import ./player { Action, Player, career_of }
 import ./policy { Policy }
 import ./words { vocabulary }
-import /test/keystrokes { down, erase_line, escape, season }
 
 // Two games whose intentions differ, played side by side.
 type Pair { first: Player, second: Player }

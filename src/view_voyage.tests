@@ -1,10 +1,10 @@
 // A season at sea, and the claims that it brings home.
 import ./campaign { levels }
 import ./game { Case }
+import ./keystrokes { backspace, down, season }
 import ./loss { Cargo, Loss }
 import ./player { Player, player_in_level, screen_after }
 import ./policy { Verdict }
-import /test/keystrokes { backspace, down, season }
 
 test "a voyage brings its claims in one at a time, and then waits" {
   var player = Player()

@@ -1,9 +1,9 @@
 // Typing words: the list of them, Tab, what parts them, and what keeps the fleet in port.
 import ./helpers { rare_line_breaks, spaces }
+import ./keystrokes { backspace, control_k, control_l, left, season }
 import ./player { Action, Player, last_line, player_in_level, screen_after }
 import ./policy { Policy }
 import ./words { vocabulary }
-import /test/keystrokes { backspace, control_k, control_l, left, season }
 
 // Enters the text both ways in turn, and returns the screen.
 fn type_or_paste(edit player: Player, text: Str) -> Text {

@@ -4,7 +4,7 @@
 import io
 import tasks
 import ./driver { full_path, start }
-import ./keystrokes { control_c, down }
+import ../src/keystrokes { control_c, down }
 
 fn keeps_a_desk() {
   state = full_path("state")

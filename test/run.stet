@@ -2,7 +2,7 @@
 //
 // Keep this to starting, a key or two and quitting. Test whole screens with src/player.tests.
 import ./driver { full_path, start }
-import ./keystrokes { escape }
+import ../src/keystrokes { escape }
 
 fn main() {
   var run = start(full_path("state"))

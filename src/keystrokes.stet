@@ -1,4 +1,6 @@
 // What a terminal sends for the keys that aren't plain text. Enter is "\r", and Tab is "\t".
+//
+// Only tests use these. It's not a .tests file, since the scripts in test/ couldn't import that.
 pub const up = "\x1b[A"
 pub const down = "\x1b[B"
 pub const right = "\x1b[C"

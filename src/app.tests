@@ -1,5 +1,5 @@
 import ./campaign { levels }
-import ./policy { Policy }
+import ./helpers { loose_intention, loose_level, shorter_winner }
 import ./saved { SavedGame, SavedRecord }
 
 fn App.open(edit self, at: Size) {
@@ -183,11 +183,10 @@ test "a career that breaks a rule of the game isn't restored" {
 }
 
 test "a win that's shorter than the record isn't restored" {
-  (intention, shorter) = ("food also crates also luxury", "food luxury also crates")
-  var app = App([Level("", "", "", Policy(intention), Policy("food also crates"), 5)], 1)
-  app.play(intention)
+  var app = App([loose_level()], 1)
+  app.play(loose_intention)
   var career = app.saved()
   expect App.restored(career, 1) is not none
-  career.desks[0].wording = shorter
+  career.desks[0].wording = shorter_winner
   expect App.restored(career, 1) is none
 }

@@ -6,14 +6,18 @@ import server/scenarios {
   run_command, set_disk_fault, start_command, wait, write_file,
 }
 import ./campaign
+import ./helpers { loose_intention, loose_level, shorter_winner }
 import ./keystrokes { control_c, down, erase_line, escape, season, up }
-import ./level { Level }
 import ./main
-import ./policy { Policy }
 
 with scenarios
 
 const save_path = "/state/small-print/career"
+const changed_line = "the save was changed by something else"
+
+// The game wrote this before saves listed their filled blanks. Level 1 is won with two hints, level
+// 2 has had one, and level 6 has had three, under the wording "food except neglect".
+const old_career: [u8] = embed "../test/old_career.bin"
 
 fn in_scene(settings: [Str] = ["XDG_STATE_HOME=/state"], scene: fn()) {
   scenarios.run(main.main, autostart: false, settings: settings, scene)
@@ -58,6 +62,43 @@ fn expect_refusal(reason: Str) {
   expect lines is [line] and line.contains(reason) and line.contains("--no-save")
 }
 
+// Kills the game, and starts it again.
+fn relaunch(game: HostProcess, expected: Str) -> HostProcess {
+  game.signal(:kill)
+  launch(expected)
+}
+
+// Types a letter, so that no two saves are alike, and has the game save. Returns false if it says
+// that it couldn't.
+fn type_and_save(game: HostProcess) -> Bool {
+  not press(game, "x?\r", "Season 1").contains("Not saved")
+}
+
+// Returns each row of the list of losses, as far as the firm's mark.
+fn loss_rows(desk: Str) -> List<Text> {
+  desk.lines().filter_map(line => {
+    words = line.words().list()
+    at = try words.find_where(word => word is "✓" | "✗")
+    words[at..at + 5].join(" ")
+  })
+}
+
+fn working_folder() -> List<Text> {
+  main_host().run_function(() => io.list_names(".") catch e { panic("{e}") })
+}
+
+// Does something to the disk, as another program would.
+fn meddle(change: fn() fails io.Error) {
+  main_host().run_function(() => change() catch e { panic("{e}") })
+}
+
+// Puts a file in the save's place, in each of the ways that she might.
+fn swap_save(contents: [u8]) {
+  if each(true, false) { return write_file(save_path, contents) }
+  write_file("/state/backup", contents)
+  meddle(() => io.rename("/state/backup", "/state/small-print/career"))
+}
+
 test "a new career is saved at once, under XDG_STATE_HOME or else under HOME" {
   (variable, path) = each(
     ("XDG_STATE_HOME=/state", save_path),
@@ -98,10 +139,6 @@ table Prefix | text: Str {
   space      | " /"
   backslash  | "\\"
   drive      | "C:/"
-}
-
-fn working_folder() -> List<Text> {
-  main_host().run_function(() => io.list_names(".") catch e { panic("{e}") })
 }
 
 test "whatever the variables hold, the only save is under the first that's a full path" (
@@ -159,10 +196,6 @@ test "hints are kept as they showed, though the wording that chose them has gone
   })
 }
 
-// The game wrote this before saves listed their filled blanks. Level 1 is won with two hints, level
-// 2 has had one, and level 6 has had three, under the wording "food except neglect".
-const old_career: [u8] = embed "../test/old_career.bin"
-
 test "an old save opens with the hints that it showed, and goes on from them" {
   in_scene(() => {
     write_file(save_path, old_career)
@@ -207,20 +240,22 @@ test "each desk keeps its chart open, but only for that run" {
 }
 
 test "a commission's shortest wording outlasts longer replays and a restart" {
-  (intention, shortest) = ("food also crates also luxury", "food luxury also crates")
-  level = Level("Commission No. 1", "", "", Policy(intention), Policy("food also crates"), 5)
   var career = App(campaign.levels(), 1).saved()
-  career.desks[12] = App([level], 1).saved().desks[0]
+  career.desks[12] = App([loose_level()], 1).saved().desks[0]
   career.last_opened = 12
   in_scene(() => {
     write_file(save_path, saved.encode(career))
     game = launch()
-    expect not press(game, "\r{intention}{season}{escape}", "1 level won").contains("★")
-    _ = press(game, "\rr{shortest}{season}{escape}", "★ 4")
-    _ = press(game, "\rr crates also luxury food{season}r{intention}{season}", "best\n {shortest}")
+    expect not press(game, "\r{loose_intention}{season}{escape}", "1 level won").contains("★")
+    _ = press(game, "\rr{shorter_winner}{season}{escape}", "★ 4")
+    _ = press(
+      game,
+      "\rr crates also luxury food{season}r{loose_intention}{season}",
+      "best\n {shorter_winner}",
+    )
 
     again = relaunch(game, "★ 4")
-    _ = press(again, "\r", "4 words at best\n {shortest}")
+    _ = press(again, "\r", "4 words at best\n {shorter_winner}")
     expect quit(again) == 0 and saved.decode(save_contents())?.desks.size == 14
   })
 }
@@ -293,12 +328,6 @@ test "it doesn't start with nowhere to save" {
   })
 }
 
-// Kills the game, and starts it again.
-fn relaunch(game: HostProcess, expected: Str) -> HostProcess {
-  game.signal(:kill)
-  launch(expected)
-}
-
 test "a season is saved by the time that the sea shows" {
   in_scene(() => {
     game = launch()
@@ -310,15 +339,6 @@ test "a season is saved by the time that the sea shows" {
     expect desk.contains("Pay for food.") and desk.count("✗ silk") == 3
     expect loss_rows(desk).filter(row => row.starts_with("✓")) == losses
     _ = press(again, " silk{season}", "Won in 2 seasons, unaided")
-  })
-}
-
-// Returns each row of the list of losses, as far as the firm's mark.
-fn loss_rows(desk: Str) -> List<Text> {
-  desk.lines().filter_map(line => {
-    words = line.words().list()
-    at = try words.find_where(word => word is "✓" | "✗")
-    words[at..at + 5].join(" ")
   })
 }
 
@@ -466,20 +486,6 @@ test "a copy whose folder is taken away doesn't write over the new career" {
   })
 }
 
-// Does something to the disk, as another program would.
-fn meddle(change: fn() fails io.Error) {
-  main_host().run_function(() => change() catch e { panic("{e}") })
-}
-
-// Puts a file in the save's place, in each of the ways that she might.
-fn swap_save(contents: [u8]) {
-  if each(true, false) { return write_file(save_path, contents) }
-  write_file("/state/backup", contents)
-  meddle(() => io.rename("/state/backup", "/state/small-print/career"))
-}
-
-const changed_line = "the save was changed by something else"
-
 test "a backup or junk that's put in the save's place during play is left alone" {
   is_junk = each(false, true)
   in_scene(() => {
@@ -570,12 +576,6 @@ fn Meddling.apply(self, saves: [List<u8>]) {
   }
 
   write_file(save_path, contents)
-}
-
-// Types a letter, so that no two saves are alike, and has the game save. Returns false if it says
-// that it couldn't.
-fn type_and_save(game: HostProcess) -> Bool {
-  not press(game, "x?\r", "Season 1").contains("Not saved")
 }
 
 // Each turn may also have the disk fail one change, after letting this many through.

@@ -72,14 +72,15 @@ fn hint_line(game: Game) {
 fn wording(desk: Desk) {
   ink.rule([run("THE FIRM SHALL PAY FOR", strong)], allowance_meter(desk))
   is_at_end = desk.editor.after_cursor.is_empty()
-  hint: List<Run> = if is_at_end and desk.completion() is some(rest) {
+  completion: List<Run> = if is_at_end and desk.completion() is some(rest) {
     [run(rest, faint)]
   } else {
     []
   }
 
   ui.with_size(height: :fit, (columns, _) => {
-    (rows, cursor) = desk.editor.visible_rows(columns, max_policy_rows - 1, word_styles(desk), hint)
+    (rows, cursor) =
+      desk.editor.visible_rows(columns, max_policy_rows - 1, word_styles(desk), completion)
     ui.canvas(height: :fixed(rows.size), (edit frame) => {
       for y, row in rows { frame.put_row(0, y, row) }
       frame.cursor = cursor

@@ -15,7 +15,9 @@ test "hints show the outline, then one term at a time, and then run out" {
   expect game.hints == 3
 }
 
-// The ticket's rule, on nothing but spellings. `shown` has "?" for each blank.
+// A plain model of a hint, on nothing but spellings. It fills in the leftmost blank whose word she
+// hasn't typed, or else the leftmost of all. `shown` has "?" for each blank. Returns false if
+// there's none left.
 fn fill_in_by_hand(edit shown: List<Text>, firms: [Text], typed: [Text]) -> Bool {
   for takes_any in [false, true] {
     for at, word in firms {

@@ -10,8 +10,8 @@ pub type Level {
   // What the level teaches, shown while the policy is blank.
   pub readonly advice: Text,
   pub readonly allowance: Size,
-  intended: Hidden<Policy>,
-  simplified: Hidden<Policy>,
+  hidden_intention: Hidden<Policy>,
+  hidden_first_impression: Hidden<Policy>,
 }
   claim @intention().flaw() is none and @intention().word_count() <= @allowance
 
@@ -32,8 +32,8 @@ pub fn Level.new(
     brief: old brief,
     advice: old advice,
     allowance,
-    intended: result.intended,
-    simplified: result.simplified,
+    hidden_intention: result.hidden_intention,
+    hidden_first_impression: result.hidden_first_impression,
   })
 
   Level {
@@ -41,13 +41,13 @@ pub fn Level.new(
     brief,
     advice,
     allowance,
-    intended: Hidden.of(intention),
-    simplified: Hidden.of(first_impression),
+    hidden_intention: Hidden.of(intention),
+    hidden_first_impression: Hidden.of(first_impression),
   }
 }
 
-pub fn Level.intention(self) -> read Policy { @intended.open() }
+pub fn Level.intention(self) -> read Policy { @hidden_intention.open() }
 
 // A simpler wording that the past losses also agree with, so that the voyages have something to
 // find.
-pub fn Level.first_impression(self) -> read Policy { @simplified.open() }
+pub fn Level.first_impression(self) -> read Policy { @hidden_first_impression.open() }

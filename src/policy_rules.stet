@@ -8,13 +8,13 @@ spec fn is_gap(text: [u8], at: Int) -> Bool {
   at < 0
     or at >= text.size
     or text[at] is ' ' | '\t' | '\n' | 0x0B | 0x0C | '\r' | ',' | '.' | ';'
-    or wide_space_size(text, at) > 0
-    or wide_space_size(text, at - 1) > 1
-    or wide_space_size(text, at - 2) > 2
+    or wide_gap_size(text, at) > 0
+    or wide_gap_size(text, at - 1) > 1
+    or wide_gap_size(text, at - 2) > 2
 }
 
 // How many bytes the space or line break that starts here takes, if it's one of those beyond ASCII.
-spec fn wide_space_size(text: [u8], at: Int) -> Int {
+spec fn wide_gap_size(text: [u8], at: Int) -> Int {
   if at < 0 or at >= text.size { return 0 }
   match text[at..] {
     [0xC2, 0x85, ..] => 2               // U+0085

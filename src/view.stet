@@ -13,11 +13,15 @@ import ./voyage_view
 
 pub const voyage_step_time = 70ms
 
+// No paste could be this long, so it means no limit. A paste is therefore held in memory whole, and
+// one of 100 MB takes about 600 MB.
+const unlimited_bytes = 1 << 56
+
 pub const options = ui.Options {
   // The list of losses never has the focus, since typing always goes to the wording.
   theme: ui.Theme { inactive_selection: Style { reverse: true } },
   // A paste has to arrive in one piece, or the end of one that's refused might fit.
-  max_paste_bytes: 1 << 56,
+  max_paste_bytes: unlimited_bytes,
 }
 
 // Every screen is laid out for this size. A smaller one still works, but loses some of the text.

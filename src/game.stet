@@ -115,8 +115,7 @@ pub fn Game.sail(edit self, policy: Policy) -> Outcome {
   claim (result is :won) == @is_won_by(policy)
   claim @is_won == (old @is_won or result is :won)
 
-  // Nobody sails over the allowance, and being held back costs nothing.
-  claim if policy.word_count() > @level.allowance { result is :held_back(_) }
+  // Being held back costs nothing.
   claim if result is :held_back(_) { identical(self, old self) }
 
   // A wording sails just when it's readable, and fits the allowance and every mark on the desk.

@@ -1,12 +1,35 @@
 # The Small Print
 
-A terminal game of wording a cargo insurance policy in very few words, and then watching voyages
-find the cases that you failed to consider. It has twelve levels, and then makes up more.
+The Small Print is a puzzle game for the terminal. You're an underwriter who has to word a cargo
+insurance policy in very few words. The firm knows just which losses it means to pay, but won't tell
+you its own wording, which is called its intention. You work that out from examples, and each voyage
+finds the cases that you failed to consider.
+
+## Building it
+The game is written in Stet, so you need `stet` to build it. Run this in the project's top folder:
 
     stet build
-    tmp/main
 
-It wants a terminal of at least 80 by 24.
+That writes the game to `tmp/main`. Run it in a terminal of at least 80 columns by 24 rows.
+
+## Your first win
+This starts a new career and saves nothing. Leave out `--no-save` when you want to keep your play.
+
+    tmp/main --no-save
+
+1. You'll see the list of levels. Press Enter to open the first, The Grocer's Account. Your desk has
+   eight past losses, which differ in each career. The four that the firm pays are red, since a
+   blank policy pays nothing.
+2. Type `food`. Every loss turns green, and the desk says "All 8 right. Press Enter to sail."
+3. Press Enter, and watch the voyage for about seven seconds. It ends with "The fleet is home, with
+   3 claims for your desk." All three are for silk, which the firm would have paid.
+4. Press Enter to go back to your desk, which now says "8 of 11 right".
+5. Type a space and `silk`, so that the policy is `food silk`. The desk says "All 11 right."
+6. Press Enter, and wait for "The fleet is home, and nobody has found a thing to argue about."
+7. Press Enter to see your win. The screen says "Won in 2 seasons, unaided", and shows the firm's
+   own wording.
+
+From there, Enter opens the next level. To stop, press Esc and then `q`.
 
 ## How to play
 A loss is one cargo, lost to one cause, in one kind of packing. Every combination can happen, which
@@ -22,7 +45,7 @@ An allowance is the length of the firm's own wording, and no word of that can be
 of the twelve written levels can be won in fewer words. A commission may happen to have a different,
 shorter winner, and that's a fair win.
 
-To try it, press Enter to open the first level, type `food`, and press Enter again.
+These examples show how a policy is read.
 
 | Wording | Pays for |
 |-|-|
@@ -32,10 +55,10 @@ To try it, press Enter to open the first level, type `food`, and press Enter aga
 | `tea fire also wool` | burnt tea, and any wool at all |
 | `tea except rats unless tins` | tea, but after rats only if it was in tins |
 
-Each `except` or `also` overrules all that comes before it, and `unless` only cancels the clause
-that it's in. Whatever isn't covered is refused. Every word counts toward the allowance, including
-`all`, `also`, `except` and `unless`, and capitals don't matter. The screen lists every word, and
-reads your policy back in English.
+Each `except` or `also` begins a clause that overrules all before it, and `unless` only cancels the
+clause that it's in. Whatever isn't covered is refused. Every word counts toward the allowance,
+including `all`, `also`, `except` and `unless`, and capitals don't matter. The screen lists every
+word, and reads your policy back in English.
 
 | Key | What it does |
 |-|-|
@@ -51,7 +74,8 @@ reads your policy back in English.
 
 A wording holds at most 200 characters, counted as Unicode code points. A key, a Tab, an undo or a
 marked paste that would lengthen it to more than that is refused whole. A longer wording or record
-that an earlier version saved opens whole, and the wording can be shortened.
+that an earlier version saved opens whole, and the wording can be shortened. A marked paste is one
+that the terminal sends as a paste, as most do, and not as separate keys.
 
 ## Hints
 Hints cost nothing, but your result counts them beside the seasons. The first shows the outline of
@@ -99,87 +123,65 @@ wrote, the game leaves it alone, and that's a failed save. But it can't notice a
 of a save. If just the file is missing, it's written again.
 
 ## What's proved
-The proofs don't rule out a panic. All that's drawn on the screen is only tested, and so is that
-each key does its job, such as editing the wording.
+`stet prove` shows that each rule in this section holds for every input. The proofs are about the
+game's state, and not about what's drawn, and they don't rule out a panic.
 
-**Reading and deciding**
-- The policy that's judged, and that sails, is the text in the editor.
-- No edit lengthens a wording to more than 200 characters. That an edit is refused only for that,
-  and then changes nothing, is only tested.
-- Words are parted just by spaces, tabs, line breaks, commas, full stops and semicolons. That the
-  spaces and line breaks are just Unicode's is only tested, on every character.
-- Every word counts toward the allowance, and is read as the word in the list with that spelling, if
-  there is one. The clauses hold just those known words, in the order that they were typed.
-- A wording is readable just when every word is known, and every joiner (`also`, `except` or
-  `unless`) stands between two terms, which are all the other words.
-- A loss is paid just when some clause pays it and no later one refuses it. What each term covers
-  is only tested, for every term and every loss.
-- A loss's deciding words are the joiner and the fitting terms of the clause that decides it. If a
-  later clause would have reversed that but for an `unless`, the words of both are added. There are
-  none just when no clause refuses the loss or offers to pay it. That they're in order, and alone
-  would decide the same way, is only tested.
+**Wordings**
+- The policy that's judged is the text in the editor, and no edit lengthens that past the limit.
+- Words are parted just by tabs, commas, full stops, semicolons, and the spaces and line breaks that
+  NOTES.md lists. Every word counts, and the known ones make up the clauses in the order typed.
+- A wording is readable just when every word is known, and each `also`, `except` or `unless` stands
+  between two words that aren't one of those.
+- A loss is paid just when some clause pays it and no later one refuses it.
+- A loss's deciding words are those of the deciding clause that bear on it, and those of any later
+  clause that would have reversed that but for its `unless`.
 
-**Sailing and winning**
-- The fleet sails just when the wording is readable, is inside the allowance, and is right about
-  every loss on the desk. Otherwise nothing in the game changes, and the objection is a true one.
-- Sailing wins just when such a wording decides every possible loss as the intention does, which is
-  the firm's own wording. The wording that's kept after a win is one that wins.
-- A season that isn't won brings one to three claims, and just those join the desk. None was on it
-  already, and the wording gets each one wrong. That they differ from one another is only tested.
-- There's no dead end: at any point, the firm's own wording would win. This rests on the intention
-  being readable and fitting the allowance, which is checked whenever a level is made: at the build
-  for the twelve written ones, and at run time for a commission.
+**Sailing**
+- The fleet sails just when the wording is readable, fits the allowance and gets every loss on the
+  desk right. Otherwise the game doesn't change, and the objection is a true one.
+- It wins just when it also decides every possible loss as the intention does. Any other season
+  brings one to three claims that weren't on the desk, and that the wording gets wrong.
+- The firm's own wording would always win, given that it's readable and fits the allowance, which is
+  checked whenever a level is made.
 
-**The hidden intention**
-- No screen or key changes a level's intention. None takes back a mark, a hint, a season or a win,
-  except that `r` on the screen of a win clears that desk.
-- Every mark agrees with the intention, on the desk and at sea.
-- Once a level is made, its intention is read only to choose and mark up to eight opening losses for
-  each attempt, to sail, to give hints, to show it after a win, to save it and to check a save. Only
-  those losses, and the random numbers that chose them, are worked out from it when the level opens.
+**The intention and hints**
+- An intention never changes, and every mark agrees with it. No mark, hint, season or win is taken
+  back, except by a replay.
+- Once a level is made, the calls that read its intention are only those that choose and mark the
+  opening losses, sail, give hints, show a win, save, and check a save.
 - A hint is taken only after `!`, and the fleet sails only after Enter. Each hint and season is
-  counted on the open desk, so no screen can try a wording on the quiet.
-- That nothing else gives the intention away is only tested. The compiler checks every call that
-  reads it, but wouldn't notice a leak by `==`, by a field that's been made public, or by the random
-  numbers that chose the losses. So tests check that the save shows no words, and that two
-  intentions with the same marks, claims, allowance and hints draw the same screens at 80 by 24, for
-  up to six seasons. A level's title, brief and advice are clues on purpose.
+  counted on the open desk.
+- Every word in a hint is the firm's word in that place. The first hint shows only the outline, and
+  each later one fills in just one blank, chosen as above.
 
-**Hints**
-- Every word that a hint shows is the firm's word in that place. Hints show nothing but the outline
-  and one more term for each hint after the first, and a filled blank stays filled until a replay.
-- Each hint after the first fills in just one blank: the leftmost whose word isn't in the wording on
-  the open desk, or the leftmost of all if there's no such blank. So it also tells you that you have
-  the words of the blanks that it passed over. With no blank left, nothing is counted.
-
-**Records and replays**
-- A record's wording wins its level, even if it came from a save. The first win sets the record. A
-  later one changes only the wording, and just when it's shorter.
-- A replay keeps the level and the record, and starts with a blank wording, no seasons and no hints.
-  That its losses are drawn afresh is only tested.
-- Only the first win of the newest commission adds another. "Next level" opens the next that has
+**Records**
+- A record's wording wins its level. A later win changes only that, and just when it's shorter.
+- A replay keeps the level and the record, and has a blank wording, no seasons and no hints.
+- Only the first win of the newest commission adds another, and "next level" opens the next that has
   never been won.
 
-**Saving**
-
-These rules are proved of the code that saves and restores. That the program puts it to use is only
-tested: that play goes on from the restored career and its wordings, and that saving is switched on.
+**The code that saves**
 - A save holds every level, mark, season, hint, wording, win and record, and the last level opened,
-  and restoring it gives back just those. That a save from fair play is always accepted is only
-  tested. So is that an older save opens with the blanks that its hints had filled.
-- In a career that's restored, every mark agrees with its intention, and every win is a real one.
-  That the other kinds of damage are refused is only tested.
-- When a key changes a mark, a hint, a season, a win, a record or the last level opened, the career
-  is saved, or the failure is noted. That this comes before you see the change, and that the screen
-  then says "Not saved" if it failed, are only tested.
-- That your wording is saved when you leave the desk, or stop in any way, is only tested.
-- The save's folder is opened only by an absolute path. Which variable gives it is only tested.
-- No save is written until the folder has been locked, and the save has been restored or found to be
-  missing. With `--no-save`, no file is touched. That the lock keeps out other copies to the end,
-  and that a kill or a power cut leaves a whole save, are only tested.
-- Each save reads first, and writes only if it found nothing, or bytes that this copy remembers as
-  its own. That it reads the file that it writes, remembers just what it last read or wrote, and
-  does write when it may, are only tested.
+  and restoring it gives back just those. A restored career has only true marks and real wins.
+- With saving on, a key that changes any of those but a wording leads to a save or a noted failure.
+- The folder is opened only by an absolute path, and with `--no-save` no file is touched.
+- Nothing is written until the folder is locked, and the save is restored or found missing. Each
+  save then reads first, and writes only if it found nothing, or bytes that it remembers as its own.
 
-Also only tested: that no word of an intention can be struck out, that no written level has a
-shorter winner (by a search of every shorter wording), and how instructive the chosen losses are.
+## What's only tested
+`stet test --scripts` tries these on many inputs, but none of them is proved.
+- **Screens.** All that's drawn is only tested, including "Not saved", and so is what each key does.
+- **Wordings.** Tests check what each word covers, that the spaces and line breaks are Unicode's,
+  and that the deciding words are in order and enough to decide. They check that an edit is refused
+  only for its length, and then changes nothing.
+- **Levels.** Tests check that no intention has a spare word, and search every shorter wording for a
+  winner of a written level. They check that the chosen losses are instructive, that a season's
+  claims all differ, and that a replay's losses are drawn afresh.
+- **Secrecy.** The proofs would miss a leak by `==`, a public field or the random numbers. So tests
+  check that a save shows no words, and that two intentions with the same marks, claims, allowance
+  and hints draw the same screens at 80 by 24, for up to six seasons.
+- **Saving.** Tests check that saving is on, in the right folder and at the times given above, and
+  that play goes on from the restored career. They check that fair and older saves open, and that
+  other damage is refused. They check that the game remembers just what it last read or wrote in
+  that file, that the lock keeps other copies out, and that a kill or a power cut leaves a whole
+  save.

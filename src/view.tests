@@ -1,7 +1,24 @@
 // Going from one screen to another. Each other subject has a file of its own, view_SUBJECT.tests.
 import ./campaign { levels }
 import ./keystrokes { down, escape, season, up }
-import ./player { Action, Player, last_line, on_one_line, player_in_level, screen_after }
+import ./player {
+  Action, Player, last_line, new_career, on_one_line, player_in_level, screen_after,
+}
+
+test "README.md's first win goes as it says, in any career" (seed: Int) {
+  set_time_limit(120s)
+  var player = Player(new_career(seed))
+  opening = player.press("\r")
+  expect opening.contains("The Grocer's Account") and opening.contains("4 of 8 right")
+  expect player.press("food").contains("All 8 right. Press Enter to sail.")
+  expect player.press("\r\r").contains("The fleet is home, with 3 claims for your desk.")
+  desk = player.press("\r")
+  expect desk.contains("8 of 11 right") and desk.count("✗ silk") == 3
+  expect player.press(" silk").contains("All 11 right.")
+  expect player.press("\r\r").contains("nobody has found a thing to argue about.")
+  won = player.press("\r")
+  expect won.contains("Won in 2 seasons, unaided") and won.contains("The firm's own wording")
+}
 
 test "the firm's wording is shown after a win, and Enter goes on to the next level" {
   var player = Player()
